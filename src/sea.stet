@@ -1,0 +1,99 @@
+// The state that all connections share: the reefs, and what each client has yet to be sent. A
+// change runs on a draft, so one that's refused or panics leaves the state as it was.
+import shared_state { SharedState, Table, Tx, Visitor }
+import tasks
+import ./command { Command, Name, refusal }
+import ./reef { ClientId, Reef }
+import ./words
+
+const max_outbox_size = 64 << 10  // A client that falls further behind than this is disconnected.
+const output_added = tasks.Notify.new()
+
+// What a client has yet to be sent. If `is_last` is set, its connection ends after that.
+pub data Outbox { text: Text = "", is_last: Bool = false }
+
+data Client { outbox: Outbox = Outbox {}, reef: Name? = none }
+
+pub shared port Shared = SharedState<Sea>
+
+// A reef is kept only while a client is at it, so the listener's limit on connections bounds both
+// tables.
+pub type Sea {
+  reefs: Table<Name, Reef> = Table(),
+  clients: Table<ClientId, Client> = Table(),
+  next_client: Int = 0,
+}
+
+fn Sea.visit_tables(edit self, edit visitor: Visitor) {
+  @reefs.visit(edit visitor)
+  @clients.visit(edit visitor)
+}
+
+pub fn new() -> SharedState<Sea> { shared_state.new(Sea {}, Sea.visit_tables) }
+
+// Woken whenever something is added to the client's outbox.
+pub fn output_added_for(client: ClientId) -> tasks.Notify { output_added.derive(Int(client)) }
+
+pub fn Sea.is_at_reef(self, client: ClientId) -> Bool { @clients.at(client).reef is not none }
+
+pub fn Sea.has_output(self, client: ClientId) -> Bool { @clients.at(client).outbox.text != "" }
+
+pub fn Sea.take_outbox(edit self, client: ClientId) -> Outbox {
+  replace(edit @clients.at_to_edit(client).outbox, Outbox {})
+}
+
+pub fn Sea.tell(edit self, edit tx: Tx, client: ClientId, text: Str, is_last: Bool = false) {
+  edit outbox = @clients.at_to_edit(client).outbox
+  if outbox.is_last { return }
+
+  is_overflowing = outbox.text.size + text.size > max_outbox_size
+  outbox.text.add(if is_overflowing { "You fell too far behind.\n" } else { "{text}\n" })
+  outbox.is_last = is_last or is_overflowing
+  tx.wake_all(output_added_for(client))
+}
+
+pub fn Sea.connect(edit self, edit tx: Tx) -> ClientId {
+  client = ClientId(@next_client)
+  @next_client += 1
+  @clients.put(client, Client {})
+  @tell(edit tx, client, words.greeting)
+  client
+}
+
+pub fn Sea.disconnect(edit self, edit tx: Tx, client: ClientId) {
+  if @clients.at(client).reef is some(name) {
+    @change_reef(edit tx, name, (edit reef) => reef.leave(client))
+  }
+
+  @clients.remove(client)
+}
+
+pub fn Sea.run(edit self, edit tx: Tx, client: ClientId, command: Command) {
+  match command {
+    :join(name, reef_name) => @join(edit tx, client, name, reef_name)
+    :look => @change_reef(edit tx, @reef_of(client), (edit reef) => reef.look(client))
+    :help => @tell(edit tx, client, words.help)
+    :quit => @tell(edit tx, client, "Goodbye.", is_last: true)
+  }
+}
+
+fn Sea.reef_of(self, client: ClientId) -> Name {
+  @clients.at(client).reef else fail refusal("Join a reef first. Type: join NAME")
+}
+
+fn Sea.join(edit self, edit tx: Tx, client: ClientId, name: Name, reef_name: Name) {
+  if @clients.at(client).reef is some(current) { fail refusal("You're already at {current}.") }
+
+  @clients.at_to_edit(client).reef = reef_name
+  if not @reefs.has(reef_name) { @reefs.put(reef_name, Reef(reef_name)) }
+  @change_reef(edit tx, reef_name, (edit reef) => reef.join(client, name))
+}
+
+// Every change to a reef goes through here, so that its letters are delivered in order.
+fn Sea.change_reef<E>(edit self, edit tx: Tx, name: Name, change: fn(edit Reef) fails E) {
+  edit reef = @reefs.at_to_edit(name)
+  change(edit reef)
+  letters = reef.take_letters()
+  if reef.is_deserted() { @reefs.remove(name) }
+  for letter in letters { @tell(edit tx, letter.to, letter.text) }
+}

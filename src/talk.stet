@@ -1,0 +1,68 @@
+// Handles one connection: it runs each line as a command, and sends whatever reaches its outbox.
+import net
+import shared_state
+import tasks
+import server/listener
+import ./command
+import ./reef { ClientId }
+import ./sea { Shared }
+
+const max_line_size = 256
+
+pub const options: listener.Options = listener.Options {
+  idle_timeout: 5m,  // long enough to read the help before joining
+  shutdown_timeout: 4s,
+  files_per_connection: 0,
+  limits: tasks.Limits { cpu: :per_slice(10s), memory: 2 << 20 },
+}
+
+// However the connection ends, even in a panic, its Session is dropped, and that runs the cleanup.
+unique type Session { client: ClientId } cleanup disconnect(client)
+
+fn disconnect(client: ClientId) {
+  shared_state.change(Shared, (state, tx) => state.disconnect(edit tx, client))
+}
+
+pub fn handle_connection(edit connection: listener.Connection) {
+  session = Session { client: shared_state.change(Shared, (state, tx) => state.connect(edit tx)) }
+  loop {
+    outbox = shared_state.change(Shared, (state, _) => state.take_outbox(session.client))
+    connection.send(outbox.text)
+    if outbox.is_last { return }
+
+    // Someone at a reef may wait a long time for the others. TCP keepalive drops a dead client.
+    if shared_state.read(Shared, state => state.is_at_reef(session.client)) {
+      connection.idle_timeout = forever
+    }
+
+    connection.mark_idle()
+    line = connection.read_line_or(
+      max_line_size,
+      sea.output_added_for(session.client),
+      () => shared_state.read(Shared, state => state.has_output(session.client)),
+    ) else continue
+
+    run_line(session.client, line)
+  }
+}
+
+// People type these lines, so a bad one gets a hint and leaves the connection open.
+fn run_line(client: ClientId, line: [u8]) {
+  {
+    parsed = command.parse(line) else return
+    shared_state.change(Shared, (state, tx) => state.run(edit tx, client, parsed))
+  } catch refusal {
+    shared_state.change(Shared, (state, tx) => state.tell(edit tx, client, "! {refusal.reason}"))
+  }
+}
+
+// The listener calls this whenever a connection ends, unless handle_connection returned normally.
+pub fn send_goodbye(socket: net.Conn, reason: listener.EndReason) {
+  match reason {
+    :full => _ = Net.write(socket, "The sea is full. Try again later.\n")
+    :draining => _ = Net.write(socket, "The server is shutting down.\n")
+    :idle => _ = Net.write(socket, "You were silent for too long.\n")
+    :too_long => _ = Net.write(socket, "That line was too long.\n")
+    :stopped(_) | :closed | :aborted => {}
+  }
+}
