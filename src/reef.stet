@@ -1,8 +1,7 @@
 // A reef is where one group of players gathers. It uses no sockets, and leaves what it has to say
 // as letters for its caller to deliver.
 import ./command { Name, refusal }
-
-const max_players = 10
+import ./deal { max_players }
 
 pub type ClientId = distinct Int
 pub data Letter { to: ClientId, text: Text }
