@@ -1,0 +1,48 @@
+// Who has linked tails with whom.
+import ./deal { Seat }
+
+pub type Links { pub readonly partners: List<Seat?> }
+  // Nobody is linked to more than one partner: whoever holds my tail is the one whose tail I hold.
+  claim every seat, partner in @partners {
+    if partner is some(other) {
+      other < @partners.size and other != seat and @partners[other] == seat
+    }
+  }
+
+pub fn Links.new(players: Size) -> Links {
+  claim result.partners.size == players
+  claim every partner in result.partners { partner is none }
+
+  Links { partners: List.filled(players, none) }
+}
+
+pub fn Links.is_loose(self, seat: Seat) -> Bool { @partners[seat] is none }
+
+pub fn Links.loose_seats(self) -> List<Seat> {
+  var seats = List<Seat>()
+  for seat in 0..@partners.size {
+    if @is_loose(seat) { seats.push(seat) }
+  }
+
+  seats
+}
+
+pub fn Links.link(edit self, a: Seat, b: Seat) {
+  require a < @partners.size, b < @partners.size, a != b, @is_loose(a), @is_loose(b)
+
+  claim @partners.size == (old @partners).size
+  claim @partners[a] == b and @partners[b] == a
+  claim every seat, partner in old @partners {
+    if seat != a and seat != b { @partners[seat] == partner }
+  }
+
+  @partners[a] = b
+  @partners[b] = a
+}
+
+test "a link takes both seahorses off the loose list" {
+  var links = Links(5)
+  links.link(3, 1)
+  expect links.partners == [none, 3, none, 1, none]
+  expect links.loose_seats() == [0, 2, 4]
+}
