@@ -1,0 +1,64 @@
+// Finds a harmony, which is a way for everyone to link so that no pair breaks. Some rankings have
+// none, and a game on those would be lost for somebody however well it was played.
+import random
+import ./deal { Deal, PlayerCount, Seat }
+import ./links { Links }
+import ./verdict
+
+// Deals until the rankings have a harmony, which most do.
+pub fn fair_deal(players: PlayerCount, edit rng: random.Rng) -> Deal {
+  loop {
+    dealt = Deal(players, edit rng)
+    if find(dealt.rankings) is not none { return dealt }
+  }
+}
+
+// Tries every pairing. Ten players have only 945.
+pub fn find(rankings: [List<Seat>]) -> Links? {
+  nobody_linked = Links(rankings.size)
+  complete(rankings, nobody_linked, nobody_linked.loose_seats())
+}
+
+fn complete(rankings: [List<Seat>], linked: Links, unplaced: [Seat]) -> Links? {
+  if unplaced.size < 2 {
+    return if breaks_no_pair(rankings, linked) { linked } else { none }
+  }
+
+  first = unplaced[0]
+  for partner in unplaced[1..] {
+    var next = copy linked
+    next.link(first, partner)
+    rest = unplaced[1..].filter(seat => seat != partner)
+    if complete(rankings, next, rest) is some(found) { return found }
+  }
+
+  // With an odd number, `first` may be the one who's left alone.
+  if unplaced.size % 2 == 1 { complete(rankings, linked, unplaced[1..]) } else { none }
+}
+
+fn breaks_no_pair(rankings: [List<Seat>], linked: Links) -> Bool {
+  for seat in 0..rankings.size {
+    if verdict.outcome(rankings, linked, seat) is :broken { return false }
+  }
+
+  true
+}
+
+test "three who chase each other in a ring have no harmony" {
+  expect find([[1, 2, 3], [2, 0, 3], [0, 1, 3], [0, 1, 2]]) is none
+  expect find([[1, 2], [2, 0], [0, 1]]) is none
+}
+
+test "any seat may be the one that's left alone" {
+  expect find([[1, 2], [2, 0], [1, 0]])?.partners == [none, 2, 1]
+  expect find([[2, 1], [2, 0], [0, 1]])?.partners == [2, none, 0]
+  expect find([[1, 2], [0, 2], [0, 1]])?.partners == [1, 0, none]
+}
+
+test "in a fair deal, everyone can score but an odd one out" (players: PlayerCount, seed: Int) {
+  var rng = random.new(seed)
+  dealt = fair_deal(players, edit rng)
+  found = find(dealt.rankings) else panic("the deal has no harmony")
+  points = List.filled_by(players, seat => verdict.outcome(dealt.rankings, found, seat).points())
+  expect points.count(each => each == 0) == players % 2
+}
