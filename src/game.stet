@@ -1,0 +1,98 @@
+// The rules of one game. In each turn everyone chooses in secret, and `end_turn` then plays all the
+// choices together, so it doesn't matter who types fastest.
+import ./deal { Deal, Seat }
+import ./seahorse { Trait }
+
+pub const dance_mornings = 3
+pub const max_guests = 3
+
+// Each dance shows the dancer's wish for one trait.
+pub table Dance | shows: Trait {
+  flash         | :color
+  sway          | :rhythm
+  circle        | :perch
+}
+
+// Mornings are counted from 1.
+pub type Turn = morning(Int) | over
+
+pub type Choice = rest | invite(guests: List<Seat>, dance: Dance)
+
+pub type Foul = not_now | no_such_seat | own_seat | too_many_guests
+
+// One side of a dance. The partner has a Step of its own.
+pub data Step { morning: Int, dancer: Seat, partner: Seat, dance: Dance }
+
+pub type Game {
+  pub readonly deal: Deal,
+  pub readonly turn: Turn = :morning(1),
+  pub readonly steps: List<Step> = [],
+  choices: List<Choice?>,
+}
+  // Rankings never change after the deal.
+  claim every method { @deal == old @deal }
+
+pub fn Game.new(take dealt: Deal) -> Game {
+  Game { choices: List.filled(dealt.rankings.size, none), deal: dealt }
+}
+
+pub fn Game.players(self) -> Size { @choices.size }
+
+pub fn Game.is_waiting_for(self, seat: Seat) -> Bool {
+  @turn is not :over and @choices[seat] is none
+}
+
+// Records a choice, in place of any that this seat has already made in this turn.
+pub fn Game.choose(edit self, seat: Seat, take choice: Choice) {
+  if @foul_in(seat, choice) is some(foul) { fail foul }
+  @choices[seat] = choice
+}
+
+fn Game.foul_in(self, seat: Seat, choice: Choice) -> Foul? {
+  if @turn is :over { return :not_now }
+  match choice {
+    :rest => none
+    :invite(guests, _) => {
+      if guests.size > max_guests { return :too_many_guests }
+      if guests.any(guest => guest >= @players()) { return :no_such_seat }
+      if guests.has(seat) { :own_seat } else { none }
+    }
+  }
+}
+
+// Plays the turn. Anyone who hasn't chosen rests.
+pub fn Game.end_turn(edit self) {
+  match @turn {
+    :morning(morning) => {
+      @steps.append(dance_steps(morning, @choices))
+      @turn = if morning < dance_mornings { :morning(morning + 1) } else { :over }
+    }
+    :over => return
+  }
+
+  @choices = List.filled(@players(), none)
+}
+
+spec fn invites(choices: [Choice?], host: Seat, guest: Seat) -> Bool {
+  host < choices.size and choices[host] is some(:invite(guests, _)) and guests.has(guest)
+}
+
+// Returns the dances, which are all that's kept of a morning's invitations.
+fn dance_steps(morning: Int, choices: [Choice?]) -> List<Step> {
+  // An invitation that wasn't returned leaves no trace.
+  claim every step in result {
+    invites(choices, step.dancer, step.partner) and invites(choices, step.partner, step.dancer)
+  }
+
+  var steps = List<Step>()
+  for dancer, choice in choices {
+    some(:invite(guests, dance)) = choice else continue
+    for partner, answer in choices {
+      if guests.has(partner) and answer is some(:invite(invited, _)) and invited.has(dancer) {
+        steps.push(Step { morning, dancer, partner, dance })
+      }
+    }
+  }
+
+  steps
+}
