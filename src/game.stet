@@ -1,10 +1,12 @@
 // The rules of one game. In each turn everyone chooses in secret, and `end_turn` then plays all the
 // choices together, so it doesn't matter who types fastest.
 import ./deal { Deal, Seat }
+import ./links { Links }
 import ./seahorse { Trait }
 
 pub const dance_mornings = 3
 pub const max_guests = 3
+pub const waves = 4  // The last morning has this many tries at linking.
 
 // Each dance shows the dancer's wish for one trait.
 pub table Dance | shows: Trait {
@@ -13,34 +15,43 @@ pub table Dance | shows: Trait {
   circle        | :perch
 }
 
-// Mornings are counted from 1.
-pub type Turn = morning(Int) | over
+// Mornings and waves are counted from 1.
+pub type Turn = morning(Int) | wave(Int) | over
 
-pub type Choice = rest | invite(guests: List<Seat>, dance: Dance)
+pub type Choice = rest | invite(guests: List<Seat>, dance: Dance) | reach(Seat)
 
-pub type Foul = not_now | no_such_seat | own_seat | too_many_guests
+pub type Foul = not_now | no_such_seat | own_seat | too_many_guests | already_linked | taken
 
 // One side of a dance. The partner has a Step of its own.
 pub data Step { morning: Int, dancer: Seat, partner: Seat, dance: Dance }
+
+// One seahorse reached for the tail of another, in a wave that has been played.
+data Reach { from: Seat, to: Seat }
 
 pub type Game {
   pub readonly deal: Deal,
   pub readonly turn: Turn = :morning(1),
   pub readonly steps: List<Step> = [],
+  pub readonly links: Links,
+  pub readonly adrift: List<Seat> = [],  // those who were still loose after the last wave
+  reaches: List<Reach> = [],
   choices: List<Choice?>,
 }
   // Rankings never change after the deal.
   claim every method { @deal == old @deal }
 
 pub fn Game.new(take dealt: Deal) -> Game {
-  Game { choices: List.filled(dealt.rankings.size, none), deal: dealt }
+  players = dealt.rankings.size
+  Game { deal: dealt, links: Links(players), choices: List.filled(players, none) }
 }
 
 pub fn Game.players(self) -> Size { @choices.size }
 
 pub fn Game.is_waiting_for(self, seat: Seat) -> Bool {
-  @turn is not :over and @choices[seat] is none
+  @turn is not :over and @links.is_loose(seat) and @choices[seat] is none
 }
+
+pub fn Game.has_reached_for(self, from: Seat, to: Seat) -> Bool { @reaches.has(Reach { from, to }) }
 
 // Records a choice, in place of any that this seat has already made in this turn.
 pub fn Game.choose(edit self, seat: Seat, take choice: Choice) {
@@ -50,12 +61,20 @@ pub fn Game.choose(edit self, seat: Seat, take choice: Choice) {
 
 fn Game.foul_in(self, seat: Seat, choice: Choice) -> Foul? {
   if @turn is :over { return :not_now }
+  if not @links.is_loose(seat) { return :already_linked }
   match choice {
     :rest => none
     :invite(guests, _) => {
+      if @turn is not :morning(_) { return :not_now }
       if guests.size > max_guests { return :too_many_guests }
       if guests.any(guest => guest >= @players()) { return :no_such_seat }
       if guests.has(seat) { :own_seat } else { none }
+    }
+    :reach(other) => {
+      if @turn is not :wave(_) { return :not_now }
+      if other >= @players() { return :no_such_seat }
+      if other == seat { return :own_seat }
+      if @links.is_loose(other) { none } else { :taken }
     }
   }
 }
@@ -65,7 +84,24 @@ pub fn Game.end_turn(edit self) {
   match @turn {
     :morning(morning) => {
       @steps.append(dance_steps(morning, @choices))
-      @turn = if morning < dance_mornings { :morning(morning + 1) } else { :over }
+      @turn = if morning < dance_mornings { :morning(morning + 1) } else { :wave(1) }
+    }
+    :wave(wave) => {
+      for from, choice in @choices {
+        if choice is some(:reach(to)) { @reaches.push(Reach { from, to }) }
+      }
+
+      link_those_who_meet(edit @links, @choices)
+
+      // Two who are left have no choice to make.
+      loose = @links.loose_seats()
+      if wave < waves and loose.size > 2 {
+        @turn = :wave(wave + 1)
+      } else {
+        @adrift = loose
+        @links.link_the_rest()
+        @turn = :over
+      }
     }
     :over => return
   }
@@ -95,4 +131,12 @@ fn dance_steps(morning: Int, choices: [Choice?]) -> List<Step> {
   }
 
   steps
+}
+
+fn link_those_who_meet(edit linked: Links, choices: [Choice?]) {
+  for seat, choice in choices {
+    if choice is some(:reach(other)) and seat < other and choices[other] == :reach(seat) {
+      linked.link(seat, other)
+    }
+  }
 }

@@ -20,3 +20,9 @@ pub fn sweethearts() -> Deal {
 }
 
 pub fn first_morning() -> Game { Game(sweethearts()) }
+
+pub fn last_morning() -> Game {
+  var played = first_morning()
+  for _ in 0..game.dance_mornings { played.end_turn() }
+  played
+}

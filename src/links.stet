@@ -40,6 +40,15 @@ pub fn Links.link(edit self, a: Seat, b: Seat) {
   @partners[b] = a
 }
 
+// Pairs off the loose seahorses in the order of their seats. If they're odd, the last stays alone.
+pub fn Links.link_the_rest(edit self) {
+  var waiting: Seat? = none
+  for seat in 0..@partners.size {
+    if not @is_loose(seat) { continue }
+    if waiting.take() is some(other) { @link(other, seat) } else { waiting = seat }
+  }
+}
+
 test "a link takes both seahorses off the loose list" {
   var links = Links(5)
   links.link(3, 1)

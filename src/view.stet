@@ -12,13 +12,22 @@ pub data Wish { priority: Size, wanted: Text }
 
 // `wishes` are those that this seahorse has shown in dances, with the dearest first. `glow` is
 // known once it has danced with the viewer.
-pub data Other { seat: Seat, look: Look, wishes: List<Wish>, glow: Glow? }
+pub data Other {
+  seat: Seat,
+  look: Look,
+  wishes: List<Wish>,
+  glow: Glow?,
+  partner: Seat?,
+  has_reached_for_viewer: Bool,
+  has_ignored_viewer: Bool,  // The viewer has reached for it, and they didn't link.
+}
 
 // `others` is in the order of the viewer's ranking.
 pub data View {
   seat: Seat,
   look: Look,
   wishes: List<Wish>,
+  partner: Seat?,
   others: List<Other>,
   turn: Turn,
   steps: List<Step>,
@@ -29,6 +38,7 @@ pub fn of(played: Game, seat: Seat) -> View {
     seat,
     look: played.deal.looks[seat],
     wishes: wishes_for(played.deal.tastes[seat], Trait.all),
+    partner: played.links.partners[seat],
     others: played.deal.rankings[seat].map(other => see_other(played, seat, other)),
     turn: played.turn,
     steps: played.steps,
@@ -43,6 +53,10 @@ fn see_other(played: Game, viewer: Seat, seat: Seat) -> Other {
     look: played.deal.looks[seat],
     wishes: wishes_for(played.deal.tastes[seat], steps.map(step => step.dance.shows)),
     glow: if have_danced { glow_at(played.deal.place(seat, viewer)) } else { none },
+    partner: played.links.partners[seat],
+    has_reached_for_viewer: played.has_reached_for(seat, viewer),
+    has_ignored_viewer: played.has_reached_for(viewer, seat)
+      and played.links.partners[seat] != viewer,
   }
 }
 

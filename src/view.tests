@@ -1,4 +1,4 @@
-import ./games { first_morning, sweethearts }
+import ./games { first_morning, last_morning, sweethearts }
 
 test "everyone sees the wish that a dance shows, and only the partner feels the glow" {
   var played = first_morning()
@@ -41,4 +41,15 @@ test "the ranking and taste of one who hasn't danced change nobody else's view" 
   }
 
   for seat in 0..5 { expect of(both[0], seat) == of(both[1], seat) }
+}
+
+test "a reach is felt once its wave is over, and only by the one it was for" {
+  var shy = last_morning(), bold = last_morning()
+  bold.choose(0, :reach(1))
+  expect of(shy, 1) == of(bold, 1)
+
+  shy.end_turn()
+  bold.end_turn()
+  expect of(bold, 1).other(0).has_reached_for_viewer and of(bold, 0).other(1).has_ignored_viewer
+  for seat in 2..6 { expect of(shy, seat) == of(bold, seat) }
 }
