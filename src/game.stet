@@ -5,8 +5,12 @@ import ./links { Links }
 import ./seahorse { Trait }
 
 pub const dance_mornings = 3
-pub const max_guests = 3
 pub const waves = 4  // The last morning has this many tries at linking.
+
+// How many each player may invite in a morning. With more, a small reef would keep no secrets.
+pub fn max_guests(players: Size) -> Size {
+  if players <= 8 { 2 } else { 3 }
+}
 
 // Each dance shows the dancer's wish for one trait.
 pub table Dance | shows: Trait {
@@ -66,7 +70,7 @@ fn Game.foul_in(self, seat: Seat, choice: Choice) -> Foul? {
     :rest => none
     :invite(guests, _) => {
       if @turn is not :morning(_) { return :not_now }
-      if guests.size > max_guests { return :too_many_guests }
+      if guests.size > max_guests(@players()) { return :too_many_guests }
       if guests.any(guest => guest >= @players()) { return :no_such_seat }
       if guests.has(seat) { :own_seat } else { none }
     }

@@ -2,7 +2,7 @@ import ./games { first_morning, last_morning }
 
 test "only invitations that are returned on the same morning become dances" {
   var game = first_morning()
-  game.choose(0, :invite([1, 2, 3], :flash))
+  game.choose(0, :invite([1, 2], :flash))
   game.choose(1, :invite([0], :sway))
   game.choose(2, :invite([3], :sway))
   game.choose(3, :rest)
@@ -21,7 +21,7 @@ test "a later choice replaces an earlier one, unless it's refused" {
   game.choose(0, :invite([1, 1], :flash))
   expect game.choose(0, :invite([0], :flash)) fails :own_seat
   expect game.choose(0, :invite([6], :flash)) fails :no_such_seat
-  expect game.choose(0, :invite([2, 3, 4, 5], :flash)) fails :too_many_guests
+  expect game.choose(0, :invite([2, 3, 4], :flash)) fails :too_many_guests
   expect not game.is_waiting_for(0) and game.is_waiting_for(1)
 
   for seat in 1..6 { game.choose(seat, :invite([0], :sway)) }

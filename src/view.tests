@@ -2,9 +2,12 @@ import ./games { first_morning, last_morning, sweethearts }
 
 test "everyone sees the wish that a dance shows, and only the partner feels the glow" {
   var played = first_morning()
-  played.choose(0, :invite([1, 2, 3], :flash))
-  for seat in 1..6 { played.choose(seat, :invite([0], :circle)) }
-  played.end_turn()
+  mornings: List<List<Seat>> = [[1, 2], [3]]
+  for guests in mornings {
+    played.choose(0, :invite(guests, :flash))
+    for seat in 1..6 { played.choose(seat, :invite([0], :circle)) }
+    played.end_turn()
+  }
 
   expect of(played, 0).others.map(other => other.glow) == [:bright, :warm, :pale, none, none]
   expect of(played, 2).other(0).glow == :bright
