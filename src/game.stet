@@ -55,7 +55,9 @@ pub fn Game.is_waiting_for(self, seat: Seat) -> Bool {
   @turn is not :over and @links.is_loose(seat) and @choices[seat] is none
 }
 
-pub fn Game.has_reached_for(self, from: Seat, to: Seat) -> Bool { @reaches.has(Reach { from, to }) }
+pub fn Game.times_reached(self, from: Seat, to: Seat) -> Int {
+  @reaches.count(reach => reach == Reach { from, to })
+}
 
 // Records a choice, in place of any that this seat has already made in this turn.
 pub fn Game.choose(edit self, seat: Seat, take choice: Choice) {

@@ -18,7 +18,7 @@ pub data Other {
   wishes: List<Wish>,
   glow: Glow?,
   partner: Seat?,
-  has_reached_for_viewer: Bool,
+  reaches_for_viewer: Int,
   has_ignored_viewer: Bool,  // The viewer has reached for it, and they didn't link.
 }
 
@@ -31,6 +31,7 @@ pub data View {
   others: List<Other>,
   turn: Turn,
   steps: List<Step>,
+  adrift: List<Seat>,
 }
 
 pub fn of(played: Game, seat: Seat) -> View {
@@ -42,6 +43,7 @@ pub fn of(played: Game, seat: Seat) -> View {
     others: played.deal.rankings[seat].map(other => see_other(played, seat, other)),
     turn: played.turn,
     steps: played.steps,
+    adrift: played.adrift,
   }
 }
 
@@ -54,8 +56,8 @@ fn see_other(played: Game, viewer: Seat, seat: Seat) -> Other {
     wishes: wishes_for(played.deal.tastes[seat], steps.map(step => step.dance.shows)),
     glow: if have_danced { glow_at(played.deal.place(seat, viewer)) } else { none },
     partner: played.links.partners[seat],
-    has_reached_for_viewer: played.has_reached_for(seat, viewer),
-    has_ignored_viewer: played.has_reached_for(viewer, seat)
+    reaches_for_viewer: played.times_reached(seat, viewer),
+    has_ignored_viewer: played.times_reached(viewer, seat) > 0
       and played.links.partners[seat] != viewer,
   }
 }
@@ -79,4 +81,8 @@ table glow_at(place: Size) -> Glow {
 
 pub fn View.other(self, seat: Seat) -> read Other {
   @others.first_where(other => other.seat == seat) else panic("a ranking has every other seat")
+}
+
+pub fn View.partner_of(self, seat: Seat) -> Seat? {
+  if seat == @seat { @partner } else { @other(seat).partner }
 }

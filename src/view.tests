@@ -53,6 +53,6 @@ test "a reach is felt once its wave is over, and only by the one it was for" {
 
   shy.end_turn()
   bold.end_turn()
-  expect of(bold, 1).other(0).has_reached_for_viewer and of(bold, 0).other(1).has_ignored_viewer
+  expect of(bold, 1).other(0).reaches_for_viewer == 1 and of(bold, 0).other(1).has_ignored_viewer
   for seat in 2..6 { expect of(shy, seat) == of(bold, seat) }
 }

@@ -43,6 +43,6 @@ fn doubt_about(other: Other) -> Int {
     some(:pale) => 4
   }
 
-  if other.has_reached_for_viewer { return from_dancing - 2 }
+  if other.reaches_for_viewer > 0 { return from_dancing - 2 }
   if other.has_ignored_viewer { from_dancing + 2 } else { from_dancing }
 }

@@ -1,0 +1,76 @@
+import ./games { first_morning, last_morning }
+
+const names: List<Name> = ["ann", "bo", "cy", "di", "ed", "flo"]
+
+// Ends the turn, and returns what each seat is told of it.
+fn play_turn(edit played: Game) -> List<Text> {
+  before = copy played
+  played.end_turn()
+  List.filled_by(6, seat => news(view.of(before, seat), view.of(played, seat), names))
+}
+
+fn reach(edit played: Game, reaches: [(Seat, Seat)]) {
+  for (seat, other) in reaches { played.choose(seat, :reach(other)) }
+}
+
+test "a dance is told to everyone, and a glow to the partner" {
+  var played = first_morning()
+  played.choose(0, :invite([2, 3], :flash))
+  played.choose(2, :invite([0], :circle))
+  told = play_turn(edit played)
+  expect told[3] == "ann (flash) dances with cy (circle)."
+  expect told[0] == "{told[3]}\nOnly you notice that cy feels warm: you're its 3rd or 4th choice."
+  expect standing(view.of(played, 0), names) == """
+    You are ann: gold waltz kelp. You want kelp 1st, gold 2nd, waltz 3rd.
+    Your secret ranking:
+           seahorse  looks              is known to want  toward you
+      1st  bo        gold waltz coral   ?                 ?
+      2nd  cy        gold waltz sponge  kelp 1st          warm
+      3rd  di        gold tango kelp    ?                 ?
+      4th  ed        gold tango coral   ?                 ?
+      5th  flo       gold tango sponge  ?                 ?
+    """
+  expect play_turn(edit played)[0] == "No invitation is returned, and nobody dances."
+}
+
+test "a link is told to everyone, and a missed reach to the one it was for" {
+  var played = last_morning()
+  reach(edit played, [(0, 1), (1, 0), (2, 3)])
+  told = play_turn(edit played)
+  expect told[0] == "ann and bo link tails." and told[2] == told[0]
+  expect told[3] == "{told[0]}\nYou feel cy reach for your tail."
+  expect play_turn(edit played)[3] == "No tails meet."
+
+  reach(edit played, [(2, 3)])
+  expect play_turn(edit played)[3] == "No tails meet.\nYou feel cy reach for your tail."
+}
+
+test "the ending names who would rather be together, and scores the pairs that remain" {
+  var played = last_morning()
+  reach(edit played, [(0, 1), (1, 0), (2, 4), (4, 2)])
+  expect play_turn(edit played)[0].ends_with("The current sweeps di and flo together.")
+  expect ending(played, names) == """
+    ~~~ The tide turns ~~~
+    cy and di would both rather be together.
+    ed and flo would both rather be together.
+      seahorse  points  pair            ranking
+      ann       5       stays with bo   bo cy di ed flo
+      bo        5       stays with ann  ann cy di ed flo
+      cy        0       parts from ed   di bo ann ed flo
+      di        0       parts from flo  cy bo ed flo ann
+      ed        0       parts from cy   flo ann bo cy di
+      flo       0       parts from di   ed di cy bo ann
+    These pairs would all have lasted: ann and bo, cy and di, ed and flo.
+    Top score: ann, bo.
+    """
+}
+
+test "the ending says so if every pair lasts, or none does" {
+  var happy = last_morning(), sad = last_morning()
+  reach(edit happy, [(0, 1), (1, 0), (2, 3), (3, 2)])
+  reach(edit sad, [(0, 2), (2, 0), (1, 4), (4, 1)])
+  happy.end_turn()
+  sad.end_turn()
+  expect ending(happy, names).contains("The reef is in harmony!")
+  expect ending(sad, names).ends_with("Nobody wins.")
+}
