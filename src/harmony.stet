@@ -21,7 +21,7 @@ pub fn find(rankings: [List<Seat>]) -> Links? {
 
 fn complete(rankings: [List<Seat>], linked: Links, unplaced: [Seat]) -> Links? {
   if unplaced.size < 2 {
-    return if breaks_no_pair(rankings, linked) { linked } else { none }
+    return if breaks_no_pair(rankings, linked) { copy linked } else { none }
   }
 
   first = unplaced[0]

@@ -84,3 +84,106 @@ test "a shutdown tells players, and doesn't wait for them" with scenarios {
     expect receive("ann") == "The server is shutting down.\n"
   })
 }
+
+const six = ["ann", "bo", "cy", "di", "ed", "flo"]
+
+// Starts a game of six people, each on a connection of the same name, with nothing left to read.
+fn start_game() {
+  for name in six { _ = send(name, "join {name}") }
+  expect send("ann", "start").contains("Morning 1 of 4")
+  for name in six { _ = receive(name) }
+}
+
+fn everyone_rests() {
+  for name in six { _ = send(name, "rest") }
+  for name in six { _ = receive(name) }
+}
+
+test "a game needs six to ten, and then takes no newcomers" with scenarios {
+  with_server(() => {
+    for name in six[..5] { _ = send(name, "join {name}") }
+    expect send("ed", "start").contains("! Gathered at lagoon")
+    expect send("ed", "rest") == "! The game hasn't begun. Type: start\n"
+
+    for name in ["flo", "gus"] { _ = send(name, "join {name}") }
+    expect send("gus", "start 6") == "! 7 have gathered. Type: start\n"
+    expect send("gus", "start 10").contains("  9th  ")
+    expect send("gus", "start") == "! The game has already begun.\n"
+    expect send("late", "join late").contains("! A game is under way at lagoon.")
+  })
+}
+
+test "nobody hears of an invitation until the morning ends, and then only if it's returned"
+    with scenarios {
+  with_server(() => {
+    start_game()
+    expect send("ann", "invite bo cy to flash")
+      == "Chosen, in secret. Waiting for bo, cy, di, ed, flo.\n"
+    expect send("ann", "invite gus to flash") == "! Nobody here is called gus.\n"
+    expect send("ann", "link bo").starts_with("! That's for another morning.")
+    expect receive("bo") == "" and receive("cy") == ""
+
+    _ = send("bo", "invite ann to sway")
+    for name in ["cy", "di", "ed", "flo"] { _ = send(name, "rest") }
+    dance = "\nann (flash) dances with bo (sway).\n"
+    expect receive("bo").starts_with("{dance}Only you notice that ann ")
+    expect receive("cy").starts_with("{dance}\n~~~ Morning 2 of 4 ~~~\n")
+  })
+}
+
+test "when everyone reaches at once, each links only with the one who reached back" with scenarios {
+  with_server(() => {
+    start_game()
+    for _ in 0..3 { everyone_rests() }
+    wanted = ["bo", "ann", "ann", "ann", "flo", "ed"]
+    told = simulate(only: [], () => tasks.map_index(6, i => {
+      write_bytes_until(
+        six[i],
+        "link {wanted[i]}\n",
+        5s,
+        reply => reply.bytes().contains("Top score") or reply.bytes().contains("Nobody wins"),
+      )
+        .bytes()
+        .utf8_lossy()
+    }))
+
+    links =
+      "ann and bo link tails.\nThe current sweeps cy and di together.\ned and flo link tails.\n"
+    expect told.all(text => text.contains(links))
+  })
+}
+
+test "a player who drops out keeps a seat, but isn't waited for" with scenarios {
+  with_server(() => {
+    start_game()
+    for name in six[..5] { _ = send(name, "rest") }
+    close("flo")
+    wait(1s)
+    told = receive("ann")
+    expect told.starts_with("flo has drifted off") and told.contains("Morning 2 of 4")
+    expect send("ann", "invite flo to sway") == "Chosen, in secret. Waiting for bo, cy, di, ed.\n"
+  })
+}
+
+test "one person can play with wild seahorses, and then play again" with scenarios {
+  with_server(() => {
+    _ = send("kip", "join kip")
+    for players in [10, 7] {
+      var told = send("kip", "start {players}")
+      for _ in 0..7 {
+        if not told.contains("The tide turns") { told = send("kip", "rest") }
+      }
+
+      expect told.contains("The tide turns") and told.contains("Gathered at lagoon: kip.")
+    }
+  })
+}
+
+test "a game that everyone has left frees its reef" with scenarios {
+  with_server(() => {
+    _ = send("ann", "join ann\nstart 6")
+    close("ann")
+    wait(1s)
+    expect send("bo", "join bo").contains("Gathered at lagoon: bo.")
+  })
+}

@@ -1,27 +1,45 @@
-// A reef is where one group of players gathers. It uses no sockets, and leaves what it has to say
-// as letters for its caller to deliver.
-import ./command { Name, refusal }
-import ./deal { max_players }
+// A reef is where one group of players gathers and plays. It uses no sockets, and leaves what it
+// has to say as letters for its caller to deliver.
+import random
+import ./command { Move, Name, refusal }
+import ./deal { PlayerCount, Seat, max_players, min_players }
+import ./game { Choice, Game }
+import ./harmony
+import ./story
+import ./view
+import ./wild
 
 pub type ClientId = distinct Int
 pub data Letter { to: ClientId, text: Text }
 
-data Member { name: Name, client: ClientId }
+// Only a game has wild members, and ones who are away.
+type Presence = here(ClientId) | away | wild
+data Member { name: Name, presence: Presence }
 
-pub type Reef { name: Name, members: List<Member> = [], letters: List<Letter> = [] }
+// During a game, a member's position in `members` is its seat, so nobody is added or removed.
+pub type Reef {
+  name: Name,
+  rng: random.Rng,
+  members: List<Member> = [],
+  game: Game? = none,
+  letters: List<Letter> = [],
+}
 
-pub fn Reef.new(take name: Name) -> Reef { Reef { name } }
+pub fn Reef.new(take name: Name, seed: Int) -> Reef { Reef { name, rng: random.new(seed) } }
 
 pub fn Reef.take_letters(edit self) -> List<Letter> { replace(edit @letters, []) }
 
-pub fn Reef.is_deserted(self) -> Bool { @members.is_empty() }
+pub fn Reef.is_deserted(self) -> Bool { not @members.any(member => member.presence is :here(_)) }
 
-fn Reef.seat_of(self, client: ClientId) -> Size {
-  @members.find_where(member => member.client == client) else panic("the client is at this reef")
+fn Reef.names(self) -> List<Name> { @members.map(member => member.name) }
+
+fn Reef.seat_of(self, client: ClientId) -> Seat {
+  @members.find_where(member => member.presence == :here(client))
+    else panic("the client is at this reef")
 }
 
-fn Reef.tell(edit self, seat: Size, take text: Text) {
-  @letters.push(Letter { to: @members[seat].client, text })
+fn Reef.tell(edit self, seat: Seat, take text: Text) {
+  if @members[seat].presence is :here(client) { @letters.push(Letter { to: client, text }) }
 }
 
 fn Reef.tell_everyone(edit self, text: Str) {
@@ -29,24 +47,142 @@ fn Reef.tell_everyone(edit self, text: Str) {
 }
 
 pub fn Reef.join(edit self, client: ClientId, name: Name) {
-  if @members.size >= max_players {
-    fail refusal("{@name} is full. Pick another reef: join {name} REEF")
-  }
-
-  if @members.any(member => member.name == name) { fail refusal("That name is taken at {@name}.") }
+  elsewhere = "Pick another reef: join {name} REEF"
+  if @game is not none { fail refusal("A game is under way at {@name}. {elsewhere}") }
+  if @members.size >= max_players { fail refusal("{@name} is full. {elsewhere}") }
+  if @names().has(name) { fail refusal("That name is taken at {@name}.") }
 
   @tell_everyone("{name} swims in. That makes {@members.size + 1}.")
-  @members.push(Member { name, client })
+  @members.push(Member { name, presence: :here(client) })
   @tell(@seat_of(client), "Welcome to {@name}, {name}.")
   @look(client)
 }
 
 pub fn Reef.leave(edit self, client: ClientId) {
-  member = @members.remove(@seat_of(client))
-  @tell_everyone("{member.name} swims off. That leaves {@members.size}.")
+  seat = @seat_of(client)
+  if @game is none {
+    member = @members.remove(seat)
+    return @tell_everyone("{member.name} swims off. That leaves {@members.size}.")
+  }
+
+  @members[seat].presence = :away
+  @tell_everyone("{@members[seat].name} has drifted off, but stays in the game.")
+  @end_turns_that_are_ready()
 }
 
 pub fn Reef.look(edit self, client: ClientId) {
-  names = @members.map(member => member.name).join(", ")
-  @tell(@seat_of(client), "Gathered at {@name}: {names}.")
+  seat = @seat_of(client)
+  if @game is none { return @tell(seat, @gathering()) }
+  @tell(seat, "{@briefing(seat)}\n{@waiting_text()}")
+}
+
+fn Reef.gathering(self) -> Text {
+  next = if @members.size < min_players {
+    "Wait for {min_players}, or let wild seahorses fill in. Type: start {min_players}"
+  } else {
+    "Anyone may begin. Type: start"
+  }
+
+  "Gathered at {@name}: {@names().join(", ")}.\n{next}"
+}
+
+fn Reef.current_game(self) -> read Game { @game else panic("a game is under way") }
+
+fn Reef.briefing(self, seat: Seat) -> Text {
+  seen = view.of(@current_game(), seat)
+  names = @names()
+  "\n{story.heading(seen.turn)}\n{story.standing(seen, names)}\n{story.prompt(seen, names)}"
+}
+
+// The people who have yet to choose. Nobody waits for one who is away.
+fn Reef.awaited(self) -> List<Name> {
+  var names = List<Name>()
+  for seat, member in @members {
+    if member.presence is :here(_) and @current_game().is_waiting_for(seat) {
+      names.push(member.name)
+    }
+  }
+
+  names
+}
+
+fn Reef.waiting_text(self) -> Text { "Waiting for {@awaited().join(", ")}." }
+
+// Deals a game. If `wanted` is more than have gathered, wild seahorses make up the number.
+pub fn Reef.start(edit self, client: ClientId, wanted: PlayerCount?) {
+  if @game is not none { fail refusal("The game has already begun.") }
+  players = (wanted else PlayerCount.of(@members.size)) else fail refusal(@gathering())
+  if players < @members.size { fail refusal("{@members.size} have gathered. Type: start") }
+
+  @tell_everyone("{@members[@seat_of(client)].name} begins the game.")
+  unused_names = wild.names.filter(name => not @names().has(name))
+  wild_names = @rng.sample(unused_names, players - @members.size)
+  for name in wild_names { @members.push(Member { name, presence: :wild }) }
+  if wild_names.size > 0 { @tell_everyone("From the wild: {wild_names.join(", ")}.") }
+
+  @game = Game(harmony.fair_deal(players, edit @rng))
+  @begin_turn()
+}
+
+pub fn Reef.play(edit self, client: ClientId, move: Move) {
+  if @game is none { fail refusal("The game hasn't begun. Type: start") }
+
+  seat = @seat_of(client)
+  choice: Choice = match move {
+    :invite(guests, dance) => :invite(guests.map(guest => @seat_named(guest)), dance)
+    :link(name) => :reach(@seat_named(name))
+    :rest => :rest
+  }
+
+  @choose(seat, choice) catch foul {
+    fail refusal(story.foul_text(foul, view.of(@current_game(), seat), @names()))
+  }
+
+  if @awaited().size > 0 { @tell(seat, "Chosen, in secret. {@waiting_text()}") }
+  @end_turns_that_are_ready()
+}
+
+fn Reef.seat_named(self, name: Name) -> Seat {
+  @names().find(name) else fail refusal("Nobody here is called {name}.")
+}
+
+fn Reef.choose(edit self, seat: Seat, take choice: Choice) {
+  edit played = @game else panic("a game is under way")
+  played.choose(seat, choice)
+}
+
+fn Reef.begin_turn(edit self) {
+  for seat in 0..@members.size {
+    if @members[seat].presence is not :wild {
+      @tell(seat, @briefing(seat))
+    } else if @current_game().is_waiting_for(seat) {
+      choice = wild.choose(view.of(@current_game(), seat), edit @rng)
+      @choose(seat, choice) catch _ { panic("a wild seahorse's choice is legal") }
+    }
+  }
+}
+
+// More than one turn may end, as when every person is linked and only wild seahorses are loose.
+fn Reef.end_turns_that_are_ready(edit self) {
+  while @game is not none and @awaited().is_empty() { @end_turn() }
+}
+
+fn Reef.end_turn(edit self) {
+  before = @game.take() else panic("a game is under way")
+  var after = copy before
+  after.end_turn()
+
+  names = @names()
+  for seat in 0..names.size {
+    @tell(seat, "\n{story.news(view.of(before, seat), view.of(after, seat), names)}")
+  }
+
+  if after.turn is not :over {
+    @game = after
+    return @begin_turn()
+  }
+
+  @tell_everyone("\n{story.ending(after, names)}")
+  @members.retain(member => member.presence is :here(_))
+  @tell_everyone("\n{@gathering()}")
 }

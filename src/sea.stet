@@ -71,6 +71,10 @@ pub fn Sea.disconnect(edit self, edit tx: Tx, client: ClientId) {
 pub fn Sea.run(edit self, edit tx: Tx, client: ClientId, command: Command) {
   match command {
     :join(name, reef_name) => @join(edit tx, client, name, reef_name)
+    :start(players) => {
+      @change_reef(edit tx, @reef_of(client), (edit reef) => reef.start(client, players))
+    }
+    :play(move) => @change_reef(edit tx, @reef_of(client), (edit reef) => reef.play(client, move))
     :look => @change_reef(edit tx, @reef_of(client), (edit reef) => reef.look(client))
     :help => @tell(edit tx, client, words.help)
     :quit => @tell(edit tx, client, "Goodbye.", is_last: true)
@@ -85,7 +89,10 @@ fn Sea.join(edit self, edit tx: Tx, client: ClientId, name: Name, reef_name: Nam
   if @clients.at(client).reef is some(current) { fail refusal("You're already at {current}.") }
 
   @clients.at_to_edit(client).reef = reef_name
-  if not @reefs.has(reef_name) { @reefs.put(reef_name, Reef(reef_name)) }
+  if not @reefs.has(reef_name) {
+    @reefs.put(reef_name, Reef(reef_name, seed: Random.below(Int.max_value())))
+  }
+
   @change_reef(edit tx, reef_name, (edit reef) => reef.join(client, name))
 }
 

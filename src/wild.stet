@@ -1,8 +1,14 @@
 // Wild seahorses fill the seats that no person takes. They decide from a View, so they know no more
 // than a person would.
 import random
+import ./command { Name }
 import ./game { Choice, Dance }
 import ./view { Other, View }
+
+// There are enough for a full game, whichever of them people have taken.
+pub const names: List<Name> = [
+  "bubbles", "dulse", "fin", "kip", "minnow", "nori", "pearl", "ripple", "shelly", "wrack",
+]
 
 pub fn choose(seen: View, edit rng: random.Rng) -> Choice {
   match seen.turn {

@@ -1,4 +1,5 @@
-// What the server says to players.
+// What the server says to a client that isn't in a game yet.
+import ./game
 
 pub const greeting = """
   ~~~ The Seahorse Morning Dance ~~~
@@ -6,8 +7,19 @@ pub const greeting = """
   """
 
 pub const help = """
-  Commands:
-    join NAME [REEF]  gather at a reef, which is lagoon unless you name another
-    look              see all that you know
-    quit              swim away
+  You're a seahorse with a secret ranking of the others, by their color, rhythm and perch.
+  For {game.dance_mornings} mornings you invite others to dance, in secret. Two who invite each other dance. The
+  whole reef then sees one thing that each of them wants, and each feels how the other ranks it.
+  On the last morning you have {game.waves} waves to find a partner. Two who reach for each other in the
+  same wave link tails for good, and at the end the current pairs whoever is left.
+  Then any two who would both rather be together break up their pairs. If yours lasts, you score
+  1 point for your last choice, and 1 more for each place above that.
+
+    join NAME [REEF]         gather at a reef, which is lagoon unless you name another
+    start [6-10]             begin a game; with a number, wild seahorses fill the empty seats
+    invite NAME... to DANCE  flash shows the color you want, sway the rhythm, circle the perch
+    link NAME                reach for a tail, on the last morning
+    rest                     do nothing this turn
+    look                     see all that you know
+    quit                     swim away
   """
