@@ -8,16 +8,19 @@ import server/listener
 import ./sea { Shared }
 import ./talk
 
+type TurnTime = Duration where 1s <= it <= 24h
+
 // Serves the Seahorse Morning Dance.
 data Options is cli.Cli {
-  listen: net.Address,  // where players connect
+  listen: net.Address,       // where players connect
+  turn_time: TurnTime = 2m,  // how long players have for each morning or wave, from 1s to 24h
 }
 
 // The exit code is 2 for a bad option, and 1 for any other failure.
 fn main() {
   system.private_file_modes()
-  Options { listen: address } = cli.read<Options>("seahorse")
-  with Shared = sea.new() {
+  Options { listen: address, turn_time } = cli.read<Options>("seahorse")
+  with Shared = sea.new(turn_time) {
     has_listened = listener.serve(
       address.host,
       address.port,
@@ -25,6 +28,7 @@ fn main() {
       port => Console.line("listening on {address.line_with_port(port)}"),
       connection => talk.handle_connection(edit connection),
       talk.send_goodbye,
+      background: sea.keep_time,
     )
     if not has_listened { tasks.quit(1) }
   }

@@ -127,7 +127,7 @@ test "nobody hears of an invitation until the morning ends, and then only if it'
     for name in ["cy", "di", "ed", "flo"] { _ = send(name, "rest") }
     dance = "\nann (flash) dances with bo (sway).\n"
     expect receive("bo").starts_with("{dance}Only you notice that ann ")
-    expect receive("cy").starts_with("{dance}\n~~~ Morning 2 of 4 ~~~\n")
+    expect receive("cy").starts_with("{dance}\n~~~ Morning 2 of 4 ~~~")
   })
 }
 
@@ -185,5 +185,37 @@ test "a game that everyone has left frees its reef" with scenarios {
     close("ann")
     wait(1s)
     expect send("bo", "join bo").contains("Gathered at lagoon: bo.")
+  })
+}
+
+test "a silent player rests when time is up, and each turn gets its full time" with scenarios {
+  with_server(() => {
+    start_game()
+    _ = send("ann", "invite bo to flash")
+    _ = send("bo", "invite ann to flash")
+    for name in ["cy", "di", "ed"] { _ = send(name, "rest") }
+    wait(110s)
+    expect receive("ann") == ""
+
+    wait(10s)
+    told = receive("ann")
+    expect told.starts_with("Time is up for flo.\n\nann (flash) dances with bo (flash).")
+    expect told.contains("Morning 2 of 4 ~~~  (120 seconds left)")
+
+    wait(110s)
+    expect receive("ann") == ""
+    everyone_rests()
+    wait(110s)
+    expect receive("ann") == ""
+  })
+}
+
+test "a game in which nobody types still ends, and then the clock stops" with scenarios {
+  with_server(() => {
+    _ = send("ann", "join ann\nstart 6")
+    for _ in 0..7 { wait(121s) }
+    expect receive("ann").contains("The tide turns")
+    wait(121s)
+    expect receive("ann") == ""
   })
 }

@@ -19,13 +19,17 @@ data Member { name: Name, presence: Presence }
 // During a game, a member's position in `members` is its seat, so nobody is added or removed.
 pub type Reef {
   name: Name,
+  turn_time: Duration,
   rng: random.Rng,
   members: List<Member> = [],
   game: Game? = none,
+  turn_ends: MonotonicTime = MonotonicTime.distant_past(),  // only used during a game
   letters: List<Letter> = [],
 }
 
-pub fn Reef.new(take name: Name, seed: Int) -> Reef { Reef { name, rng: random.new(seed) } }
+pub fn Reef.new(take name: Name, turn_time: Duration, seed: Int) -> Reef {
+  Reef { name, turn_time, rng: random.new(seed) }
+}
 
 pub fn Reef.take_letters(edit self) -> List<Letter> { replace(edit @letters, []) }
 
@@ -91,7 +95,9 @@ fn Reef.current_game(self) -> read Game { @game else panic("a game is under way"
 fn Reef.briefing(self, seat: Seat) -> Text {
   seen = view.of(@current_game(), seat)
   names = @names()
-  "\n{story.heading(seen.turn)}\n{story.standing(seen, names)}\n{story.prompt(seen, names)}"
+  seconds_left = max((@turn_ends - Clock.monotonic()).ms().ceil_div(1000), 0)
+  heading = "{story.heading(seen.turn)}  ({seconds_left.with_noun("second", "seconds")} left)"
+  "\n{heading}\n{story.standing(seen, names)}\n{story.prompt(seen, names)}"
 }
 
 // The people who have yet to choose. Nobody waits for one who is away.
@@ -152,6 +158,7 @@ fn Reef.choose(edit self, seat: Seat, take choice: Choice) {
 }
 
 fn Reef.begin_turn(edit self) {
+  @turn_ends = Clock.monotonic() + @turn_time
   for seat in 0..@members.size {
     if @members[seat].presence is not :wild {
       @tell(seat, @briefing(seat))
@@ -160,6 +167,17 @@ fn Reef.begin_turn(edit self) {
       @choose(seat, choice) catch _ { panic("a wild seahorse's choice is legal") }
     }
   }
+}
+
+pub fn Reef.is_out_of_time(self) -> Bool { @game is not none and Clock.monotonic() >= @turn_ends }
+
+// Ends the turn if its time has run out.
+pub fn Reef.call_time(edit self) {
+  if not @is_out_of_time() { return }
+
+  @tell_everyone("Time is up for {@awaited().join(", ")}.")
+  @end_turn()
+  @end_turns_that_are_ready()
 }
 
 // More than one turn may end, as when every person is linked and only wild seahorses are loose.

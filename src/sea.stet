@@ -7,6 +7,7 @@ import ./reef { ClientId, Reef }
 import ./words
 
 const max_outbox_size = 64 << 10  // A client that falls further behind than this is disconnected.
+const clock_tick = 500ms
 const output_added = tasks.Notify.new()
 
 // What a client has yet to be sent. If `is_last` is set, its connection ends after that.
@@ -19,6 +20,7 @@ pub shared port Shared = SharedState<Sea>
 // A reef is kept only while a client is at it, so the listener's limit on connections bounds both
 // tables.
 pub type Sea {
+  turn_time: Duration,
   reefs: Table<Name, Reef> = Table(),
   clients: Table<ClientId, Client> = Table(),
   next_client: Int = 0,
@@ -29,7 +31,29 @@ fn Sea.visit_tables(edit self, edit visitor: Visitor) {
   @clients.visit(edit visitor)
 }
 
-pub fn new() -> SharedState<Sea> { shared_state.new(Sea {}, Sea.visit_tables) }
+pub fn new(turn_time: Duration) -> SharedState<Sea> {
+  shared_state.new(Sea { turn_time }, Sea.visit_tables)
+}
+
+// Ends the turns whose time has run out, until the server stops.
+pub fn keep_time() {
+  while tasks.sleep(clock_tick) is :woke {
+    late =
+      shared_state.read(Shared, sea => sea.reefs.keys_where((_, reef) => reef.is_out_of_time()))
+    for name in late {
+      // A panic in one game mustn't end the others.
+      tasks.isolated(
+        () => shared_state.change(Shared, (sea, tx) => sea.call_time(edit tx, name))
+      ) catch why {
+        Log.line("a turn couldn't be ended: {why}")
+      }
+    }
+  }
+}
+
+fn Sea.call_time(edit self, edit tx: Tx, name: Name) {
+  if @reefs.has(name) { @change_reef(edit tx, name, (edit reef) => reef.call_time()) }
+}
 
 // Woken whenever something is added to the client's outbox.
 pub fn output_added_for(client: ClientId) -> tasks.Notify { output_added.derive(Int(client)) }
@@ -90,7 +114,7 @@ fn Sea.join(edit self, edit tx: Tx, client: ClientId, name: Name, reef_name: Nam
 
   @clients.at_to_edit(client).reef = reef_name
   if not @reefs.has(reef_name) {
-    @reefs.put(reef_name, Reef(reef_name, seed: Random.below(Int.max_value())))
+    @reefs.put(reef_name, Reef(reef_name, @turn_time, seed: Random.below(Int.max_value())))
   }
 
   @change_reef(edit tx, reef_name, (edit reef) => reef.join(client, name))
