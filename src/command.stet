@@ -13,6 +13,7 @@ pub type Move = invite(guests: List<Name>, dance: Dance) | link(Name) | rest
 
 pub type Command =
   | join(name: Name, reef: Name)
+  | rejoin(reef: Name, key: Text)
   | start(players: PlayerCount?)
   | play(Move)
   | look
@@ -33,6 +34,8 @@ pub fn parse(line: [u8]) -> Command? {
     ["join", name] => :join(parse_name(name), parse_name(default_reef))
     ["join", name, reef] => :join(parse_name(name), parse_name(reef))
     ["join", ..] => fail refusal("Type: join NAME, or join NAME REEF")
+    ["rejoin", reef, key] => :rejoin(parse_name(reef), key)
+    ["rejoin", ..] => fail refusal("Type: rejoin REEF KEY")
     ["start"] => :start(none)
     ["start", count] => :start(parse_count(count))
     ["invite", ..] => :play(parse_invitation(words[1..]))

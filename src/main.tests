@@ -219,3 +219,45 @@ test "a game in which nobody types still ends, and then the clock stops" with sc
     expect receive("ann") == ""
   })
 }
+
+// Joins, and returns the line that takes the seat back.
+fn join_for_key(name: Str) -> Text {
+  line = send(name, "join {name}").lines().first_where(line => line.contains("rejoin"))
+    else panic("no key was given")
+  line.cut_text("type: ").1 else panic("no command was given")
+}
+
+fn ranking_in(told: Str) -> List<Text> {
+  rows = told.lines().filter(line => line.starts_with("  ") and line.trim()[0].is_digit())
+  rows.map(row => Text(row.words().get(1) else panic("a row has a name")))
+}
+
+test "a key gets a seat back, with the same ranking and choice" with scenarios {
+  with_server(() => {
+    rejoin = join_for_key("ann")
+    _ = send("bo", "join bo")
+    ranking = ranking_in(send("ann", "start 6\ninvite bo to flash"))
+    expect ranking.size == 5
+    close("ann")
+    wait(1s)
+
+    expect send("thief", "join ann").contains("! A game is under way")
+    guess = write_bytes("thief", "rejoin lagoon {"0".repeat(32)}\n", 1s)
+    expect guess.bytes() == "! No seat there has that key.\n" and guess.is_closed()
+
+    told = send("ann", rejoin)
+    expect told.contains("ann is back.") and ranking_in(told) == ranking
+    expect send("bo", "invite ann to sway").contains("ann (flash) dances with bo (sway).")
+  })
+}
+
+test "when a key is used on several connections at once, only one keeps the seat" with scenarios {
+  with_server(() => {
+    rejoin = join_for_key("ann")
+    _ = send("ann", "start 6")
+    _ = simulate(only: [], () => tasks.map_index(2, i => send("new{i}", rejoin)))
+    wait(5s)
+    expect receive("ann").ends_with("Your seat was taken over with your key.\n")
+    expect ["new0", "new1"].count(name => send(name, "look").contains("Waiting for ann.")) == 1
+  })
+}

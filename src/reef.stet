@@ -1,6 +1,7 @@
 // A reef is where one group of players gathers and plays. It uses no sockets, and leaves what it
 // has to say as letters for its caller to deliver.
 import random
+import sha256
 import ./command { Move, Name, refusal }
 import ./deal { PlayerCount, Seat, max_players, min_players }
 import ./game { Choice, Game }
@@ -14,7 +15,9 @@ pub data Letter { to: ClientId, text: Text }
 
 // Only a game has wild members, and ones who are away.
 type Presence = here(ClientId) | away | wild
-data Member { name: Name, presence: Presence }
+
+// Whoever has the key can take the member over. A wild member has none.
+data Member { name: Name, presence: Presence, key: Text? = none }
 
 // During a game, a member's position in `members` is its seat, so nobody is added or removed.
 pub type Reef {
@@ -50,15 +53,31 @@ fn Reef.tell_everyone(edit self, text: Str) {
   for seat in 0..@members.size { @tell(seat, text) }
 }
 
-pub fn Reef.join(edit self, client: ClientId, name: Name) {
+pub fn Reef.join(edit self, client: ClientId, name: Name, key: Str) {
   elsewhere = "Pick another reef: join {name} REEF"
   if @game is not none { fail refusal("A game is under way at {@name}. {elsewhere}") }
   if @members.size >= max_players { fail refusal("{@name} is full. {elsewhere}") }
   if @names().has(name) { fail refusal("That name is taken at {@name}.") }
 
   @tell_everyone("{name} swims in. That makes {@members.size + 1}.")
-  @members.push(Member { name, presence: :here(client) })
+  @members.push(Member { name, presence: :here(client), key })
   @tell(@seat_of(client), "Welcome to {@name}, {name}.")
+  @tell(@seat_of(client), "If you're cut off during a game, type: rejoin {@name} {key}")
+  @look(client)
+}
+
+pub fn Reef.seat_with_key(self, key: Str) -> Seat? {
+  @members.find_where(member => member.key is some(own) and sha256.constant_time_eq(own, key))
+}
+
+pub fn Reef.client_in(self, seat: Seat) -> ClientId? {
+  if @members[seat].presence is :here(client) { client } else { none }
+}
+
+// Gives a seat to `client`, in place of any client that had it.
+pub fn Reef.rejoin(edit self, client: ClientId, seat: Seat) {
+  @members[seat].presence = :here(client)
+  @tell_everyone("{@members[seat].name} is back.")
   @look(client)
 }
 

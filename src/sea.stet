@@ -1,5 +1,6 @@
 // The state that all connections share: the reefs, and what each client has yet to be sent. A
 // change runs on a draft, so one that's refused or panics leaves the state as it was.
+import codec
 import shared_state { SharedState, Table, Tx, Visitor }
 import tasks
 import ./command { Command, Name, refusal }
@@ -95,6 +96,7 @@ pub fn Sea.disconnect(edit self, edit tx: Tx, client: ClientId) {
 pub fn Sea.run(edit self, edit tx: Tx, client: ClientId, command: Command) {
   match command {
     :join(name, reef_name) => @join(edit tx, client, name, reef_name)
+    :rejoin(reef_name, key) => @rejoin(edit tx, client, reef_name, key)
     :start(players) => {
       @change_reef(edit tx, @reef_of(client), (edit reef) => reef.start(client, players))
     }
@@ -110,14 +112,33 @@ fn Sea.reef_of(self, client: ClientId) -> Name {
 }
 
 fn Sea.join(edit self, edit tx: Tx, client: ClientId, name: Name, reef_name: Name) {
-  if @clients.at(client).reef is some(current) { fail refusal("You're already at {current}.") }
-
+  @check_is_outside(client)
   @clients.at_to_edit(client).reef = reef_name
   if not @reefs.has(reef_name) {
     @reefs.put(reef_name, Reef(reef_name, @turn_time, seed: Random.below(Int.max_value())))
   }
 
-  @change_reef(edit tx, reef_name, (edit reef) => reef.join(client, name))
+  key = codec.hex(Random.bytes(16))
+  @change_reef(edit tx, reef_name, (edit reef) => reef.join(client, name, key))
+}
+
+fn Sea.rejoin(edit self, edit tx: Tx, client: ClientId, reef_name: Name, key: Str) {
+  @check_is_outside(client)
+  seat = @reefs.get(reef_name)?.seat_with_key(key)
+    else return @tell(edit tx, client, "! No seat there has that key.", is_last: true)
+
+  // The server may not have noticed yet that the old connection is dead.
+  if @reefs.at(reef_name).client_in(seat) is some(replaced) {
+    @clients.at_to_edit(replaced).reef = none
+    @tell(edit tx, replaced, "Your seat was taken over with your key.", is_last: true)
+  }
+
+  @clients.at_to_edit(client).reef = reef_name
+  @change_reef(edit tx, reef_name, (edit reef) => reef.rejoin(client, seat))
+}
+
+fn Sea.check_is_outside(self, client: ClientId) {
+  if @clients.at(client).reef is some(current) { fail refusal("You're already at {current}.") }
 }
 
 // Every change to a reef goes through here, so that its letters are delivered in order.

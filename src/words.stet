@@ -16,6 +16,7 @@ pub const help = """
   1 point for your last choice, and 1 more for each place above that.
 
     join NAME [REEF]         gather at a reef, which is lagoon unless you name another
+    rejoin REEF KEY          take your seat back if your connection drops
     start [6-10]             begin a game; with a number, wild seahorses fill the empty seats
     invite NAME... to DANCE  flash shows the color you want, sway the rhythm, circle the perch
     link NAME                reach for a tail, on the last morning
