@@ -13,7 +13,7 @@ type TurnTime = Duration where 1s <= it <= 24h
 // Serves the Seahorse Morning Dance.
 data Options is cli.Cli {
   listen: net.Address,       // where players connect
-  turn_time: TurnTime = 2m,  // how long players have for each morning or wave, from 1s to 24h
+  turn_time: TurnTime = 2m,  // how long players have for each morning or wave
 }
 
 // The exit code is 2 for a bad option, and 1 for any other failure.

@@ -39,8 +39,10 @@ fn toward_viewer(seen: View, other: Other, names: [Name]) -> Text {
     return if partner == seen.seat { "linked to you" } else { "linked to {names[partner]}" }
   }
 
-  glow: Text = if other.glow is some(felt) { felt.name } else { "?" }
-  if other.reaches_for_viewer > 0 { "{glow}, has reached for you" } else { glow }
+  var signs = List<Text>()
+  if other.glow is some(glow) { signs.push(glow.name) }
+  if other.reaches_for_viewer > 0 { signs.push("has reached for you") }
+  if signs.is_empty() { "?" } else { signs.join(", ") }
 }
 
 // What the player can do in this turn.

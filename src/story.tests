@@ -39,6 +39,7 @@ test "a link is told to everyone, and a missed reach to the one it was for" {
   told = play_turn(edit played)
   expect told[0] == "ann and bo link tails." and told[2] == told[0]
   expect told[3] == "{told[0]}\nYou feel cy reach for your tail."
+  expect standing(view.of(played, 3), names).contains("  has reached for you\n")
   expect play_turn(edit played)[3] == "No tails meet."
 
   reach(edit played, [(2, 3)])
