@@ -27,6 +27,8 @@ pub fn Deal.new(players: PlayerCount, edit rng: random.Rng) -> Deal {
 
 // Orders the other seats by their appeal. Ties are settled by chance, here and for good.
 fn rank_others(seat: Seat, taste: Taste, looks: [Look], edit rng: random.Rng) -> List<Seat> {
+  claim every other in 0..looks.size { result.has(other) == (other != seat) }
+
   var others = List<Seat>()
   for other in 0..looks.size {
     if other != seat { others.push(other) }

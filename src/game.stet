@@ -1,7 +1,7 @@
 // The rules of one game. In each turn everyone chooses in secret, and `end_turn` then plays all the
 // choices together, so it doesn't matter who types fastest.
 import ./deal { Deal, Seat }
-import ./links { Links }
+import ./links { Links, at_most_one_is_loose, keeps_links }
 import ./seahorse { Trait }
 
 pub const dance_mornings = 3
@@ -43,6 +43,10 @@ pub type Game {
 }
   // Rankings never change after the deal.
   claim every method { @deal == old @deal }
+  // A link is for good.
+  claim every method { keeps_links(old @links, @links) }
+  // By the end everyone has linked tails, but for an odd one out.
+  claim if @turn is :over { at_most_one_is_loose(@links) }
 
 pub fn Game.new(take dealt: Deal) -> Game {
   players = dealt.rankings.size
@@ -87,6 +91,20 @@ fn Game.foul_in(self, seat: Seat, choice: Choice) -> Foul? {
 
 // Plays the turn. Anyone who hasn't chosen rests.
 pub fn Game.end_turn(edit self) {
+  // Until the current comes, nobody is linked to a partner they didn't reach for.
+  claim every seat, partner in @links.partners {
+    if partner is some(other) and (old @links).partners[seat] is none {
+      (old @choices)[seat] == :reach(other) or (@turn is :over and @adrift.has(seat))
+    }
+  }
+
+  // Two who reach for each other in a wave are always linked.
+  claim every seat, choice in old @choices {
+    if (old @turn) is :wave(_) and choice is some(:reach(other)) and seat < other {
+      if (old @choices).get(other) == some(:reach(seat)) { @links.partners[seat] == other }
+    }
+  }
+
   match @turn {
     :morning(morning) => {
       @steps.append(dance_steps(morning, @choices))
@@ -140,6 +158,21 @@ fn dance_steps(morning: Int, choices: [Choice?]) -> List<Step> {
 }
 
 fn link_those_who_meet(edit linked: Links, choices: [Choice?]) {
+  require choices.size == linked.partners.size
+
+  claim keeps_links(old linked, linked)
+  claim every seat, partner in linked.partners {
+    if partner is some(other) and (old linked).partners[seat] is none {
+      choices[seat] == :reach(other)
+    }
+  }
+
+  claim every seat, choice in choices {
+    if choice is some(:reach(other)) and seat < other and choices.get(other) == some(:reach(seat)) {
+      linked.partners[seat] == other
+    }
+  }
+
   for seat, choice in choices {
     if choice is some(:reach(other)) and seat < other and choices[other] == :reach(seat) {
       linked.link(seat, other)

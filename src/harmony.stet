@@ -20,6 +20,8 @@ pub fn find(rankings: [List<Seat>]) -> Links? {
 }
 
 fn complete(rankings: [List<Seat>], linked: Links, unplaced: [Seat]) -> Links? {
+  decreases unplaced.size
+
   if unplaced.size < 2 {
     return if breaks_no_pair(rankings, linked) { copy linked } else { none }
   }
@@ -29,6 +31,8 @@ fn complete(rankings: [List<Seat>], linked: Links, unplaced: [Seat]) -> Links? {
     var next = copy linked
     next.link(first, partner)
     rest = unplaced[1..].filter(seat => seat != partner)
+
+    // allow(deep-input): each level places at least one of ten players
     if complete(rankings, next, rest) is some(found) { return found }
   }
 

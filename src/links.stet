@@ -8,6 +8,22 @@ pub type Links { pub readonly partners: List<Seat?> }
       other < @partners.size and other != seat and @partners[other] == seat
     }
   }
+  // A link is for good.
+  claim every method { keeps_links(old self, self) }
+
+pub spec fn keeps_links(before: Links, after: Links) -> Bool {
+  after.partners.size == before.partners.size and every seat, partner in before.partners {
+    if partner is not none { after.partners[seat] == partner }
+  }
+}
+
+pub spec fn at_most_one_is_loose(links: Links) -> Bool {
+  every b in 0..links.partners.size {
+    every a in 0..b {
+      links.partners[a] is not none or links.partners[b] is not none
+    }
+  }
+}
 
 pub fn Links.new(players: Size) -> Links {
   claim result.partners.size == players
@@ -19,6 +35,8 @@ pub fn Links.new(players: Size) -> Links {
 pub fn Links.is_loose(self, seat: Seat) -> Bool { @partners[seat] is none }
 
 pub fn Links.loose_seats(self) -> List<Seat> {
+  claim every seat, partner in @partners { result.has(seat) == (partner is none) }
+
   var seats = List<Seat>()
   for seat in 0..@partners.size {
     if @is_loose(seat) { seats.push(seat) }
@@ -42,8 +60,13 @@ pub fn Links.link(edit self, a: Seat, b: Seat) {
 
 // Pairs off the loose seahorses in the order of their seats. If they're odd, the last stays alone.
 pub fn Links.link_the_rest(edit self) {
+  claim at_most_one_is_loose(self)
+
   var waiting: Seat? = none
   for seat in 0..@partners.size {
+    invariant keeps_links(old self, self)
+    invariant every earlier in 0..seat { @partners[earlier] is not none or waiting == earlier }
+
     if not @is_loose(seat) { continue }
     if waiting.take() is some(other) { @link(other, seat) } else { waiting = seat }
   }

@@ -29,6 +29,12 @@ pub type Reef {
   turn_ends: MonotonicTime = MonotonicTime.distant_past(),  // only used during a game
   letters: List<Letter> = [],
 }
+  // Nothing that happens at a reef deals a game in progress again.
+  claim every method { keeps_deal(old @game, @game) }
+
+spec fn keeps_deal(before: Game?, after: Game?) -> Bool {
+  if before is some(was) and after is some(now) { now.deal == was.deal }
+}
 
 pub fn Reef.new(take name: Name, turn_time: Duration, seed: Int) -> Reef {
   Reef { name, turn_time, rng: random.new(seed) }
