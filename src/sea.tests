@@ -1,0 +1,90 @@
+import ./game { Dance }
+
+// With so few clients and names, random steps often run into each other.
+type Who = Int where 0 <= it < 3
+type Pick = Int where 0 <= it < 6
+type Act = join | start | invite(Pick, Dance) | link(Pick) | rest | look | drop | rejoin | wait
+
+data Player { client: ClientId, key: Text = "", ranking: List<Name> = [] }
+
+// Returns the ranking in each table that `told` has, or none where a game ended.
+fn rankings_in(told: Str) -> List<List<Name>?> {
+  var rankings = List<List<Name>?>()
+  for line in told.lines() {
+    if line == "Your secret ranking:" { rankings.push(List<Name>()) }
+    if line.contains("The tide turns") { rankings.push(none) }
+    if line.words().list() is [place, name, ..] and line.starts_with("  ") and place[0].is_digit() {
+      last = rankings.size - 1
+      if edit rankings[last] is some(ranking) { ranking.push(name) }
+    }
+  }
+
+  rankings
+}
+
+fn Player.pick(self, at: Pick) -> Name { @ranking.get(at) else "nobody" }
+
+// Takes all that the player has been sent, and checks that their ranking is as it was first shown.
+fn Player.read_output(edit self, edit sea: Sea) {
+  told = sea.take_outbox(@client).text
+  if told.cut_text("rejoin lagoon ").1 is some(rest) { @key = rest[..32] }
+  for shown in rankings_in(told) {
+    if shown is some(ranking) and not @ranking.is_empty() { expect ranking == @ranking }
+    @ranking = shown else []
+  }
+}
+
+test "whatever players do, rankings stay put and nothing is left behind" (steps: List<(Who, Act)>) {
+  var sea = Sea { turn_time: 1s }, tx = Tx.for_test(), players = List<Player>()
+  for who in 0..3 {
+    players.push(Player { client: sea.connect(edit tx) })
+    sea.run(edit tx, players[who].client, :join("p{who}", "lagoon"))
+  }
+
+  sea.run(edit tx, players[0].client, :start(6))
+  for (who, act) in steps {
+    for edit player in players { player.read_output(edit sea) }
+
+    player = players[who]
+    typed: Command = match act {
+      :join => :join("p{who}", "lagoon")
+      :start => :start(7)
+      :invite(guest, dance) => :play(:invite([player.pick(guest)], dance))
+      :link(other) => :play(:link(player.pick(other)))
+      :rest => :play(:rest)
+      :look => :look
+      :rejoin => :rejoin("lagoon", player.key)
+      :drop => {
+        sea.disconnect(edit tx, player.client)
+        players[who] = Player { client: sea.connect(edit tx), key: player.key }
+        continue
+      }
+      :wait => {
+        _ = tasks.sleep(1s)
+        sea.call_time(edit tx, "lagoon")
+        continue
+      }
+    }
+
+    // As in the server, a command that's refused changes nothing.
+    var draft = copy sea
+    draft.run(edit tx, player.client, typed) catch _ { continue }
+    sea = draft
+  }
+
+  for edit player in players {
+    player.read_output(edit sea)
+    sea.disconnect(edit tx, player.client)
+  }
+
+  expect sea.reefs.is_empty() and sea.clients.is_empty()
+}
+
+test "a client that falls too far behind is cut off, and its outbox stops growing" {
+  var sea = Sea { turn_time: 1s }, tx = Tx.for_test()
+  client = sea.connect(edit tx)
+  for _ in 0..200 { sea.run(edit tx, client, :help) }
+  outbox = sea.take_outbox(client)
+  expect outbox.is_last and outbox.text.ends_with("You fell too far behind.\n")
+  expect outbox.text.size < max_outbox_size + 100
+}

@@ -1,0 +1,101 @@
+#!/usr/bin/env python3
+"""Plays many full games at once against the built server, over real sockets.
+
+Each ending is checked against the spec, using only what the players were told."""
+import asyncio
+import os
+import random
+import re
+import socket
+
+REEFS = 40
+PORT = int(os.environ["PORT"])
+
+
+async def read_until(reader, *endings):
+    """Returns the lines up to and including the first that starts with one of `endings`."""
+    lines = []
+    while not lines or not lines[-1].startswith(endings):
+        line = (await reader.readline()).decode()
+        assert line and not line.startswith("!"), (lines, line)
+        lines.append(line.rstrip("\n"))
+    return lines
+
+
+async def join(name, reef):
+    reader, writer = await asyncio.open_connection("127.0.0.1", PORT)
+    writer.write(f"join {name} {reef}\r\n".encode())
+    await read_until(reader, "Gathered")
+    return reader, writer
+
+
+async def play(reader, writer, rng):
+    """Plays one seat, and returns the ranking that it was dealt and the lines of the ending."""
+    dealt = None
+    while True:
+        lines = await read_until(reader, "Invite up", "Reach for", "You hold", "Gathered")
+        if lines[-1].startswith("Gathered"):
+            writer.close()
+            return dealt, lines[lines.index("~~~ The tide turns ~~~"):]
+
+        rows = [line for line in lines if re.match(r"  \d\w\w ", line)]
+        ranking = [row.split()[1] for row in rows]
+        dealt = dealt or ranking
+        assert ranking == dealt, "a ranking changed"
+
+        if lines[-1].startswith("Invite"):
+            writer.write(f"invite {' '.join(rng.sample(ranking[:4], 2))} to sway\n".encode())
+        elif lines[-1].startswith("Reach"):
+            loose = [row for row in rows if "linked" not in row]
+            willing = [row for row in loose[:3] if "reached" in row]
+            writer.write(f"link {rng.choice(willing[:1] + loose[:1]).split()[1]}\n".encode())
+
+
+def check_ending(rankings, ending):
+    table = re.findall(r"^  (p\d) +(\d) +(?:(stays with|parts from) (p\d)|alone) +(.*)$",
+                       "\n".join(ending), re.M)
+    assert {row[0]: row[4].split() for row in table} == rankings
+    partners = {row[0]: row[3] for row in table if row[3]}
+    assert len(partners) == len(rankings) // 2 * 2
+    assert all(partners[partner] == name for name, partner in partners.items())
+
+    def better(name):
+        ranking = rankings[name]
+        return ranking[:ranking.index(partners[name])] if name in partners else ranking
+
+    def is_tempted(name):
+        return any(name in better(other) for other in better(name))
+
+    for name, points, fate, partner, _ in table:
+        lasts = bool(partner) and not is_tempted(name) and not is_tempted(partner)
+        assert (fate == "stays with") == lasts, ending
+        assert int(points) == (len(rankings[name]) - len(better(name)) if lasts else 0), ending
+
+
+async def play_game(number):
+    names = [f"p{seat}" for seat in range(6 + number % 5)]
+    connections = [await join(name, f"reef{number}") for name in names]
+    connections[0][1].write(b"start\n")
+    rng = random.Random(number)
+    results = await asyncio.gather(*(play(*connection, rng) for connection in connections))
+    assert all(ending == results[0][1] for _, ending in results)
+    check_ending({name: dealt for name, (dealt, _) in zip(names, results)}, results[0][1])
+
+
+async def main():
+    server = await asyncio.create_subprocess_exec(
+        os.environ["PROGRAM"], "--listen", f"127.0.0.1:{PORT}", stdout=asyncio.subprocess.PIPE)
+    try:
+        await server.stdout.readline()
+
+        # This client asks for megabytes and reads none of it, which mustn't delay the games.
+        with socket.create_connection(("127.0.0.1", PORT)) as deaf:
+            deaf.sendall(b"join deaf\nstart 10\n" + b"look\n" * 10_000)
+            await asyncio.wait_for(asyncio.gather(*map(play_game, range(REEFS))), 50)
+    finally:
+        server.terminate()
+        code = await server.wait()
+    assert code == 0, "the server didn't stop cleanly"
+
+
+asyncio.run(main())
