@@ -18,4 +18,24 @@
 4. I score if my pair lasts, and never otherwise.
 5. Nobody sees an invitation that wasn't returned, or my ranking before the game is over.
 6. Nobody else can move for my seahorse.
-7. A player who goes silent or drops out can't hold up my game.
+7. A player who goes silent or drops out can't stop my game from finishing.
+
+## Other rules that a player would notice
+- A name is 1 to 16 ASCII letters or digits, and is unique at its reef. Capitals are ignored.
+- Anyone at a reef may start its game. Nobody can join a reef during a game, or watch it.
+- You may change your choice until the turn ends. Whoever hasn't chosen by then rests.
+- Everyone can see who has yet to choose, but resting looks the same as inviting.
+- The wish that a dance shows comes with its place among the dancer's three wishes.
+- The last morning ends early once two or fewer are loose. The current pairs the loose in the order
+  that they joined, with wild seahorses last.
+- A player who drops out keeps their seat until the game ends, isn't waited for, and is linked and
+  scored like anyone else. Outside a game, dropping out frees the name.
+- A reef and its game vanish when the last person's connection ends, so a lone player can't rejoin.
+- Using a key closes any other connection that has that seat. A wrong key closes your own.
+- When a game ends, all rankings are shown, and the people who are still connected can start another.
+  Scores don't carry over.
+- Wild seahorses know only what a person in their seat would.
+- There's no chat, so dances and reaches are the only signals.
+- A refused command gets a line that begins with `!`, and changes nothing.
+- A connection is closed after a line of over 256 bytes, five silent minutes before joining, or
+  falling 64 KB behind in reading.
