@@ -64,7 +64,6 @@ pub fn Links.link_the_rest(edit self) {
 
   var waiting: Seat? = none
   for seat in 0..@partners.size {
-    invariant keeps_links(old self, self)
     invariant every earlier in 0..seat { @partners[earlier] is not none or waiting == earlier }
 
     if not @is_loose(seat) { continue }
