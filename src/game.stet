@@ -65,6 +65,11 @@ pub fn Game.times_reached(self, from: Seat, to: Seat) -> Int {
 
 // Records a choice, in place of any that this seat has already made in this turn.
 pub fn Game.choose(edit self, seat: Seat, take choice: Choice) {
+  claim if succeeds { @choices[seat] == old choice }
+  claim every other, chosen in old @choices {
+    if other != seat or fails { @choices[other] == chosen }
+  }
+
   if @foul_in(seat, choice) is some(foul) { fail foul }
   @choices[seat] = choice
 }
@@ -91,6 +96,13 @@ fn Game.foul_in(self, seat: Seat, choice: Choice) -> Foul? {
 
 // Plays the turn. Anyone who hasn't chosen rests.
 pub fn Game.end_turn(edit self) {
+  // Nobody dances with a partner they didn't invite, or who didn't invite them.
+  claim every step in @steps {
+    (old @steps).has(step)
+      or (invites(old @choices, step.dancer, step.partner)
+        and invites(old @choices, step.partner, step.dancer))
+  }
+
   // Until the current comes, nobody is linked to a partner they didn't reach for.
   claim every seat, partner in @links.partners {
     if partner is some(other) and (old @links).partners[seat] is none {
