@@ -11,9 +11,30 @@ pub type PlayerCount = Int where min_players <= it <= max_players
 pub type Seat = Size
 
 // Each list has an item for each seat. A ranking lists the other seats, with the favorite first.
-pub data Deal { looks: List<Look>, tastes: List<Taste>, rankings: List<List<Seat>> }
+pub type Deal {
+  pub readonly looks: List<Look>,
+  pub readonly tastes: List<Taste>,
+  pub readonly rankings: List<List<Seat>>,
+}
+  claim @looks.size == @rankings.size and @tastes.size == @rankings.size
+  claim min_players <= @rankings.size <= max_players
+  claim are_complete(@rankings)
+
+// Each ranking holds every other seat exactly once, and nothing else.
+pub spec fn are_complete(rankings: [List<Seat>]) -> Bool {
+  every seat, ranking in rankings { ranks_the_others(ranking, seat, rankings.size) }
+}
+
+spec fn ranks_the_others(ranking: [Seat], seat: Int, players: Int) -> Bool {
+  ranking.size == players - 1
+    and (every other in ranking { other < players and other != seat })
+    and (every other in 0..players { other == seat or ranking.has(other) })
+    and ranking.all_distinct(other => other)
+}
 
 pub fn Deal.new(players: PlayerCount, edit rng: random.Rng) -> Deal {
+  claim result.rankings.size == players
+
   looks = rng.sample(seahorse.every_look(), players)
   var tastes = List<Taste>(), rankings = List<List<Seat>>()
   for seat in 0..players {
@@ -27,10 +48,16 @@ pub fn Deal.new(players: PlayerCount, edit rng: random.Rng) -> Deal {
 
 // Orders the other seats by their appeal. Ties are settled by chance, here and for good.
 fn rank_others(seat: Seat, taste: Taste, looks: [Look], edit rng: random.Rng) -> List<Seat> {
-  claim every other in 0..looks.size { result.has(other) == (other != seat) }
+  require seat < looks.size
+
+  claim ranks_the_others(result, seat, looks.size)
 
   var others = List<Seat>()
   for other in 0..looks.size {
+    invariant others.size == other - Int(seat < other)
+    invariant every at, listed in others { listed == at + Int(at >= seat) }
+    invariant every earlier in 0..other { earlier == seat or others.has(earlier) }
+
     if other != seat { others.push(other) }
   }
 
@@ -41,5 +68,10 @@ fn rank_others(seat: Seat, taste: Taste, looks: [Look], edit rng: random.Rng) ->
 
 // Returns where `seat` ranks `other`, with 0 for its favorite.
 pub fn Deal.place(self, seat: Seat, other: Seat) -> Size {
+  require seat < @rankings.size, other < @rankings.size, other != seat
+
+  claim @rankings[seat].get(result) == other
+  claim never panics
+
   @rankings[seat].find(other) else panic("a ranking has every other seat")
 }

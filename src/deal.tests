@@ -1,3 +1,12 @@
+// A deal that a test has chosen. The program itself can only deal by chance.
+pub fn stacked(
+  take looks: List<Look>,
+  take tastes: List<Taste>,
+  take rankings: List<List<Seat>>,
+) -> Deal {
+  Deal { looks, tastes, rankings }
+}
+
 test "each seahorse has its own look, and ranks all the others by its taste" (
   players: PlayerCount,
   seed: Int,

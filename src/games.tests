@@ -16,7 +16,7 @@ pub fn sweethearts() -> Deal {
     [4, 3, 2, 1, 0],
   ]
   taste = Taste { ideal: looks[0], priorities: [:perch, :color, :rhythm] }
-  Deal { looks: copy looks[..6], tastes: List.filled(6, taste), rankings }
+  deal.stacked(copy looks[..6], List.filled(6, taste), rankings)
 }
 
 pub fn first_morning() -> Game { Game(sweethearts()) }

@@ -1,7 +1,7 @@
 // Finds a harmony, which is a way for everyone to link so that no pair breaks. Some rankings have
 // none, and a game on those would be lost for somebody however well it was played.
 import random
-import ./deal { Deal, PlayerCount, Seat }
+import ./deal { Deal, PlayerCount, Seat, are_complete }
 import ./links { Links }
 import ./verdict
 
@@ -15,11 +15,14 @@ pub fn fair_deal(players: PlayerCount, edit rng: random.Rng) -> Deal {
 
 // Tries every pairing. Ten players have only 945.
 pub fn find(rankings: [List<Seat>]) -> Links? {
+  proved require are_complete(rankings)
+
   nobody_linked = Links(rankings.size)
   complete(rankings, nobody_linked, nobody_linked.loose_seats())
 }
 
 fn complete(rankings: [List<Seat>], linked: Links, unplaced: [Seat]) -> Links? {
+  proved require are_complete(rankings)
   decreases unplaced.size
 
   if unplaced.size < 2 {
@@ -41,6 +44,8 @@ fn complete(rankings: [List<Seat>], linked: Links, unplaced: [Seat]) -> Links? {
 }
 
 fn breaks_no_pair(rankings: [List<Seat>], linked: Links) -> Bool {
+  proved require are_complete(rankings)
+
   for seat in 0..rankings.size {
     if verdict.outcome(rankings, linked, seat) is :broken { return false }
   }

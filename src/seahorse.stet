@@ -37,6 +37,8 @@ pub fn Taste.appeal(self, look: Look) -> Int {
 }
 
 pub fn every_look() -> List<Look> {
+  claim result.size == 27
+
   var looks = List<Look>()
   for color in Color.all {
     for rhythm in Rhythm.all {

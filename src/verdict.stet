@@ -1,6 +1,6 @@
 // Decides which pairs last, and what they score. All pairs are judged against the links as they
 // were made, so one break-up never causes another.
-import ./deal { Seat }
+import ./deal { Seat, are_complete }
 import ./links { Links }
 
 pub type Outcome = alone | broken | lasting(points: Int)
@@ -52,7 +52,10 @@ fn is_tempted(rankings: [List<Seat>], links: Links, seat: Seat) -> Bool {
 // A lasting pair earns 1 point for a last choice, and 1 more for each place above that.
 pub fn outcome(rankings: [List<Seat>], links: Links, seat: Seat) -> Outcome {
   require links.partners.size == rankings.size, seat < rankings.size
+  proved require are_complete(rankings)
 
+  // Every seahorse gets a verdict, so the claims below leave no case out.
+  claim never panics
   claim (result is :alone) == (links.partners[seat] is none)
 
   // A pair breaks exactly when one of them and an outsider each prefer the other.
@@ -87,7 +90,7 @@ pub fn Outcome.points(self) -> Int {
 // Nobody walks away with points while their partner gets none.
 pub proof fn partners_share_their_fate(rankings: [List<Seat>], links: Links, a: Seat, b: Seat) {
   require links.partners.size == rankings.size, a < rankings.size, links.partners[a] == b
-  require rankings[a].has(b), rankings[b].has(a)
+  require are_complete(rankings)
 
   claim (outcome(rankings, links, a).points() > 0) == (outcome(rankings, links, b).points() > 0)
 }
@@ -95,6 +98,7 @@ pub proof fn partners_share_their_fate(rankings: [List<Seat>], links: Links, a: 
 // Whatever the others do, they can't part two who are each other's first choice.
 pub proof fn first_choices_last(rankings: [List<Seat>], links: Links, a: Seat, b: Seat) {
   require links.partners.size == rankings.size, a < rankings.size, links.partners[a] == b
+  require are_complete(rankings)
   require rankings[a].first() == b, rankings[b].first() == a
 
   claim outcome(rankings, links, a) is :lasting(_)

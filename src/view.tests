@@ -1,3 +1,4 @@
+import ./deal
 import ./games { first_morning, last_morning, sweethearts }
 
 test "everyone sees the wish that a dance shows, and only the partner feels the glow" {
@@ -32,10 +33,11 @@ test "an invitation that isn't returned changes nobody's view" {
 }
 
 test "the ranking and taste of one who hasn't danced change nobody else's view" {
-  var dealt = sweethearts()
-  dealt.rankings[5].reverse()
-  dealt.tastes[5] = Taste { ideal: dealt.looks[4], priorities: [:rhythm, :color, :perch] }
-  var both = [first_morning(), Game(dealt)]
+  dealt = sweethearts()
+  var rankings = copy dealt.rankings, tastes = copy dealt.tastes
+  rankings[5].reverse()
+  tastes[5] = Taste { ideal: dealt.looks[4], priorities: [:rhythm, :color, :perch] }
+  var both = [first_morning(), Game(deal.stacked(dealt.looks, tastes, rankings))]
   for edit played in both {
     played.choose(0, :invite([1, 5], :flash))
     played.choose(1, :invite([0], :sway))
