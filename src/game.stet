@@ -22,6 +22,15 @@ pub table Dance | shows: Trait {
 // Mornings and waves are counted from 1.
 pub type Turn = morning(Int) | wave(Int) | over
 
+// The most turns that a game can still take, counting this one.
+pub spec fn turns_left(turn: Turn) -> Int {
+  match turn {
+    :morning(morning) => dance_mornings - morning + 1 + waves
+    :wave(wave) => waves - wave + 1
+    :over => 0
+  }
+}
+
 pub type Choice = rest | invite(guests: List<Seat>, dance: Dance) | reach(Seat)
 
 pub type Foul = not_now | no_such_seat | own_seat | too_many_guests | already_linked | taken
@@ -47,8 +56,23 @@ pub type Game {
   claim every method { keeps_links(old @links, @links) }
   // By the end everyone has linked tails, but for an odd one out.
   claim if @turn is :over { at_most_one_is_loose(@links) }
+  // Only `end_turn` moves the game on, and nothing takes it back.
+  claim every method except [end_turn] { @turn == old @turn }
+  claim if @turn is :morning(morning) { 1 <= morning <= dance_mornings }
+  claim if @turn is :wave(wave) { 1 <= wave <= waves }
+  claim @choices.size == @deal.rankings.size
+  claim reaches_are_playable(@choices, @links)
+
+// Each reach is for a real seat, by one who is loose.
+spec fn reaches_are_playable(choices: [Choice?], linked: Links) -> Bool {
+  choices.size == linked.partners.size and every seat, choice in choices {
+    if choice is some(:reach(other)) { other < choices.size and linked.partners[seat] is none }
+  }
+}
 
 pub fn Game.new(take dealt: Deal) -> Game {
+  claim result.deal == old dealt and result.turn == :morning(1)
+
   players = dealt.rankings.size
   Game { deal: dealt, links: Links(players), choices: List.filled(players, none) }
 }
@@ -96,6 +120,21 @@ fn Game.foul_in(self, seat: Seat, choice: Choice) -> Foul? {
 
 // Plays the turn. Anyone who hasn't chosen rests.
 pub fn Game.end_turn(edit self) {
+  // Whatever was chosen, or wasn't, the game moves on.
+  claim never panics
+  claim terminates
+  claim @turn is :over or turns_left(@turn) < turns_left(old @turn)
+
+  // No turn is skipped, unless the waves end early because two or fewer are loose.
+  claim if @turn is :over {
+    (old @turn) is not :morning(_) and (turns_left(old @turn) <= 1 or @adrift.size <= 2)
+  } else {
+    turns_left(@turn) == turns_left(old @turn) - 1
+  }
+
+  // No choice is carried into the next turn.
+  claim @turn is :over or every choice in @choices { choice is none }
+
   // Nobody dances with a partner they didn't invite, or who didn't invite them.
   claim every step in @steps {
     (old @steps).has(step)
@@ -142,7 +181,13 @@ pub fn Game.end_turn(edit self) {
     :over => return
   }
 
-  @choices = List.filled(@players(), none)
+  @choices = List.filled(@choices.size, none)
+}
+
+// Any game is over within seven turns.
+pub proof fn ends_within_seven_turns(played: Game) {
+  claim 0 <= turns_left(played.turn) <= 7
+  claim (turns_left(played.turn) == 0) == (played.turn is :over)
 }
 
 spec fn invites(choices: [Choice?], host: Seat, guest: Seat) -> Bool {
@@ -171,7 +216,9 @@ fn dance_steps(morning: Int, choices: [Choice?]) -> List<Step> {
 
 fn link_those_who_meet(edit linked: Links, choices: [Choice?]) {
   require choices.size == linked.partners.size
+  proved require reaches_are_playable(choices, linked)
 
+  claim never panics
   claim keeps_links(old linked, linked)
   claim every seat, partner in linked.partners {
     if partner is some(other) and (old linked).partners[seat] is none {
@@ -186,6 +233,12 @@ fn link_those_who_meet(edit linked: Links, choices: [Choice?]) {
   }
 
   for seat, choice in choices {
+    invariant every taken, partner in linked.partners {
+      if partner is some(other) and (old linked).partners[taken] is none {
+        choices[taken] == :reach(other) and min(taken, other) < seat
+      }
+    }
+
     if choice is some(:reach(other)) and seat < other and choices[other] == :reach(seat) {
       linked.link(seat, other)
     }

@@ -71,3 +71,16 @@ test "the game ends as soon as only two are loose" {
   game.end_turn()
   expect game.turn == :over and game.links.partners == [5, 4, 3, 2, 1, 0]
 }
+
+test "a game in which nobody chooses takes seven turns, and then stays as it ended" {
+  var game = first_morning(), turns = List<Turn>()
+  for _ in 0..7 {
+    turns.push(game.turn)
+    game.end_turn()
+  }
+
+  expect turns == [:morning(1), :morning(2), :morning(3), :wave(1), :wave(2), :wave(3), :wave(4)]
+  ended = copy game
+  game.end_turn()
+  expect ended.turn == :over and game == ended
+}
