@@ -58,6 +58,9 @@ pub type Game {
   claim if @turn is :over { at_most_one_is_loose(@links) }
   // Only `end_turn` moves the game on, and nothing takes it back.
   claim every method except [end_turn] { @turn == old @turn }
+  // No dance is forgotten, and only `end_turn` adds any.
+  claim every method { (old @steps).is_prefix_of(@steps) }
+  claim every method except [end_turn] { @steps == old @steps }
   claim if @turn is :morning(morning) { 1 <= morning <= dance_mornings }
   claim if @turn is :wave(wave) { 1 <= wave <= waves }
   claim @choices.size == @deal.rankings.size
@@ -89,13 +92,30 @@ pub fn Game.times_reached(self, from: Seat, to: Seat) -> Int {
 
 // Records a choice, in place of any that this seat has already made in this turn.
 pub fn Game.choose(edit self, seat: Seat, take choice: Choice) {
+  // A choice is refused exactly when the rules forbid it.
+  claim succeeds == is_allowed(old self, seat, old choice)
   claim if succeeds { @choices[seat] == old choice }
+  claim @links == old @links
   claim every other, chosen in old @choices {
     if other != seat or fails { @choices[other] == chosen }
   }
 
   if @foul_in(seat, choice) is some(foul) { fail foul }
   @choices[seat] = choice
+}
+
+spec fn is_allowed(played: Game, seat: Seat, choice: Choice) -> Bool {
+  partners = played.links.partners
+  seat < partners.size and partners[seat] is none and match choice {
+    :rest => played.turn is not :over
+    :invite(guests, _) => played.turn is :morning(_)
+      and guests.size <= (if partners.size >= 9 { 3 } else { 2 })
+      and guests.all(guest => guest < partners.size and guest != seat)
+    :reach(other) => played.turn is :wave(_)
+      and other < partners.size
+      and other != seat
+      and partners[other] is none
+  }
 }
 
 fn Game.foul_in(self, seat: Seat, choice: Choice) -> Foul? {
@@ -140,6 +160,13 @@ pub fn Game.end_turn(edit self) {
     (old @steps).has(step)
       or (invites(old @choices, step.dancer, step.partner)
         and invites(old @choices, step.partner, step.dancer))
+  }
+
+  // Two who invite each other always dance that morning, each with the dance that they chose.
+  claim if (old @turn) is :morning(morning) {
+    are_the_dances(@steps[(old @steps).size..], morning, old @choices)
+  } else {
+    @steps == old @steps
   }
 
   // Until the current comes, nobody is linked to a partner they didn't reach for.
@@ -194,17 +221,41 @@ spec fn invites(choices: [Choice?], host: Seat, guest: Seat) -> Bool {
   host < choices.size and choices[host] is some(:invite(guests, _)) and guests.has(guest)
 }
 
+// `steps` has one step for each invitation that was returned, and no others.
+spec fn are_the_dances(steps: [Step], morning: Int, choices: [Choice?]) -> Bool {
+  steps.all_distinct(step => step)
+    and every step: Step { steps.has(step) == is_danced(step, morning, choices) }
+}
+
+spec fn is_danced(step: Step, morning: Int, choices: [Choice?]) -> Bool {
+  step.morning == morning
+    and invites(choices, step.dancer, step.partner)
+    and invites(choices, step.partner, step.dancer)
+    and choices[step.dancer] is some(:invite(_, dance))
+    and step.dance == dance
+}
+
 // Returns the dances, which are all that's kept of a morning's invitations.
 fn dance_steps(morning: Int, choices: [Choice?]) -> List<Step> {
   // An invitation that wasn't returned leaves no trace.
-  claim every step in result {
-    invites(choices, step.dancer, step.partner) and invites(choices, step.partner, step.dancer)
-  }
+  claim are_the_dances(result, morning, choices)
 
   var steps = List<Step>()
   for dancer, choice in choices {
+    invariant steps.all_distinct(step => step)
+    invariant every step: Step {
+      steps.has(step) == (is_danced(step, morning, choices) and step.dancer < dancer)
+    }
+
     some(:invite(guests, dance)) = choice else continue
     for partner, answer in choices {
+      invariant steps.all_distinct(step => step)
+      invariant every step: Step {
+        steps.has(step)
+          == (is_danced(step, morning, choices)
+            and (step.dancer < dancer or (step.dancer == dancer and step.partner < partner)))
+      }
+
       if guests.has(partner) and answer is some(:invite(invited, _)) and invited.has(dancer) {
         steps.push(Step { morning, dancer, partner, dance })
       }
