@@ -7,6 +7,8 @@ import ./verdict
 
 // Deals until the rankings have a harmony, which most do.
 pub fn fair_deal(players: PlayerCount, edit rng: random.Rng) -> Deal {
+  claim result.rankings.size == players
+
   loop {
     dealt = Deal(players, edit rng)
     if find(dealt.rankings) is not none { return dealt }

@@ -4,8 +4,9 @@ import random
 import sha256
 import ./command { Move, Name, refusal }
 import ./deal { PlayerCount, Seat, max_players, min_players }
-import ./game { Choice, Game }
+import ./game { Choice, Game, turns_left }
 import ./harmony
+import ./links { keeps_links }
 import ./story
 import ./view
 import ./wild
@@ -19,7 +20,7 @@ type Presence = here(ClientId) | away | wild
 // Whoever has the key can take the member over. A wild member has none.
 data Member { name: Name, presence: Presence, key: Text? = none }
 
-// During a game, a member's position in `members` is its seat, so nobody is added or removed.
+// During a game, a member's position in `members` is its seat.
 pub type Reef {
   name: Name,
   turn_time: Duration,
@@ -29,11 +30,35 @@ pub type Reef {
   turn_ends: MonotonicTime = MonotonicTime.distant_past(),  // only used during a game
   letters: List<Letter> = [],
 }
-  // Nothing that happens at a reef deals a game in progress again.
-  claim every method { keeps_deal(old @game, @game) }
+  // Nothing that happens at a reef deals a game in progress again, or takes back any of its play.
+  claim every method {
+    if (old @game) is some(was) and @game is some(now) { carries_on(was, now) }
+  }
+  // A game is only put away once it's over, so it can't be dropped and then dealt again.
+  claim every method {
+    if (old @game) is some(was) and @game is none {
+      any story.ending(ended, _) returned _ { ended.turn is :over and ended.deal == was.deal }
+    }
+  }
+  // Each seat keeps its name and its key for the whole game, so a ranking always means the same
+  // seahorses.
+  claim every method {
+    if (old @game) is not none and @game is not none { keeps_seats(old @members, @members) }
+  }
+  claim if @game is some(played) { played.deal.rankings.size == @members.size }
+  claim @members.all_distinct(member => member.name)
+  claim every member in @members { (member.presence is :wild) == (member.key is none) }
 
-spec fn keeps_deal(before: Game?, after: Game?) -> Bool {
-  if before is some(was) and after is some(now) { now.deal == was.deal }
+spec fn carries_on(was: Game, now: Game) -> Bool {
+  now.deal == was.deal
+    and turns_left(now.turn) <= turns_left(was.turn)
+    and keeps_links(was.links, now.links)
+    and was.steps.is_prefix_of(now.steps)
+}
+
+spec fn keeps_seats(before: [Member], after: [Member]) -> Bool {
+  after.size == before.size
+    and every seat, was in before { after[seat].name == was.name and after[seat].key == was.key }
 }
 
 pub fn Reef.new(take name: Name, turn_time: Duration, seed: Int) -> Reef {
@@ -72,7 +97,18 @@ pub fn Reef.join(edit self, client: ClientId, name: Name, key: Str) {
   @look(client)
 }
 
+pub spec fn Reef.is_key_to(self, seat: Seat, key: Str) -> Bool {
+  seat < @members.size and @members[seat].key is some(own) and own == key
+}
+
 pub fn Reef.seat_with_key(self, key: Str) -> Seat? {
+  // A seat's whole key finds it, and nothing else does.
+  claim if result is some(seat) {
+    @is_key_to(seat, key)
+  } else {
+    every seat in 0..@members.size { not @is_key_to(seat, key) }
+  }
+
   @members.find_where(member => member.key is some(own) and sha256.constant_time_eq(own, key))
 }
 
@@ -80,8 +116,9 @@ pub fn Reef.client_in(self, seat: Seat) -> ClientId? {
   if @members[seat].presence is :here(client) { client } else { none }
 }
 
-// Gives a seat to `client`, in place of any client that had it.
-pub fn Reef.rejoin(edit self, client: ClientId, seat: Seat) {
+// Gives the seat that has this key to `client`, in place of any client that had it.
+pub fn Reef.rejoin(edit self, client: ClientId, key: Str) {
+  seat = @seat_with_key(key) else panic("the key was checked")
   @members[seat].presence = :here(client)
   @tell_everyone("{@members[seat].name} is back.")
   @look(client)
@@ -146,9 +183,8 @@ pub fn Reef.start(edit self, client: ClientId, wanted: PlayerCount?) {
   if players < @members.size { fail refusal("{@members.size} have gathered. Type: start") }
 
   @tell_everyone("{@members[@seat_of(client)].name} begins the game.")
-  unused_names = wild.names.filter(name => not @names().has(name))
-  wild_names = @rng.sample(unused_names, players - @members.size)
-  for name in wild_names { @members.push(Member { name, presence: :wild }) }
+  wild_names = wild.pick_names(@names(), players - @members.size, edit @rng)
+  @members.append(wild_names.map(name => Member { name, presence: :wild }))
   if wild_names.size > 0 { @tell_everyone("From the wild: {wild_names.join(", ")}.") }
 
   @game = Game(harmony.fair_deal(players, edit @rng))

@@ -134,7 +134,7 @@ fn Sea.rejoin(edit self, edit tx: Tx, client: ClientId, reef_name: Name, key: St
   }
 
   @clients.at_to_edit(client).reef = reef_name
-  @change_reef(edit tx, reef_name, (edit reef) => reef.rejoin(client, seat))
+  @change_reef(edit tx, reef_name, (edit reef) => reef.rejoin(client, key))
 }
 
 fn Sea.check_is_outside(self, client: ClientId) {

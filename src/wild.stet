@@ -2,13 +2,32 @@
 // than a person would.
 import random
 import ./command { Name }
+import ./deal { max_players }
 import ./game { Choice, Dance }
 import ./view { Other, View }
 
 // There are enough for a full game, whichever of them people have taken.
-pub const names: List<Name> = [
+const names: List<Name> = [
   "bubbles", "dulse", "fin", "kip", "minnow", "nori", "pearl", "ripple", "shelly", "wrack",
 ]
+
+// Returns names for `count` wild seahorses, all different and none of them `taken`.
+pub fn pick_names(taken: [Name], count: Size, edit rng: random.Rng) -> List<Name> {
+  require taken.size + count <= max_players
+
+  claim result.size == count and result.all_distinct(name => name)
+  claim every name in result { not taken.has(name) }
+
+  unused = names.filter(name => not taken.has(name))
+  prove names.all_distinct(name => name)
+  prove unused.all_distinct(name => name)
+  proof pigeonhole(names.filter(name => taken.has(name)), name => name, taken)
+  prove names.size == max_players
+  prove names.count(name => taken.has(name)) + names.count(name => not taken.has(name))
+    == names.size
+  prove unused.size >= count
+  rng.sample(unused, count)
+}
 
 pub fn choose(seen: View, edit rng: random.Rng) -> Choice {
   match seen.turn {

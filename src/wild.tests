@@ -49,3 +49,10 @@ test "most who play with care score, and few who leave it to the current" {
   expect 50 <= careful * 2 / players <= 90
   expect drifting * 2 / players <= 30
 }
+
+test "wild seahorses fill a game even if the people have taken their names" {
+  people = each(1..=10)
+  var rng = random.new(people)
+  picked = pick_names(names[..people], 10 - people, edit rng)
+  expect picked.sorted() == names[people..]
+}
