@@ -5,8 +5,16 @@ import net
 import system
 import tasks
 import server/listener
-import ./sea { Shared }
+import ./game { Game }
+import ./reef { Reef }
+import ./sea { Sea, Shared }
 import ./talk
+
+// There's one route from a connection to a seat, and each function on it claims whom it acts for.
+claim never uses Game.choose except [Reef.choose]
+claim never uses Reef.play except [Sea.run]
+claim never uses Reef.rejoin except [Sea.run]
+claim never uses Sea.run except [talk.handle_connection]
 
 type TurnTime = Duration where 1s <= it <= 24h
 

@@ -1,6 +1,7 @@
 // These tests run the real main on a simulated network and clock.
 import tasks
 import server/scenarios { checkpoint, close, send_sigterm, wait, write_bytes, write_bytes_until }
+import ./words
 
 fn with_server(scenario: fn()) {
   scenarios.run(main, settings: ["--listen", "127.0.0.1:8090"], scenario)
@@ -259,5 +260,61 @@ test "when a key is used on several connections at once, only one keeps the seat
     wait(5s)
     expect receive("ann").ends_with("Your seat was taken over with your key.\n")
     expect ["new0", "new1"].count(name => send(name, "look").contains("Waiting for ann.")) == 1
+  })
+}
+
+fn key_for(connection: Str, joining: Str) -> Text {
+  told = send(connection, "join {joining}")
+  line = told.lines().first_where(line => line.contains("rejoin")) else panic("no key was given")
+  line.words().last() else panic("the line has words")
+}
+
+test "only a seat's whole key, at its own reef, takes it over" with scenarios {
+  with_server(() => {
+    key = key_for("ann", "ann")
+    elsewhere = key_for("twin", "ann cove")
+    stale = key_for("bo", "bo")
+    close("bo")
+    wait(1s)
+    expect key.size == 32 and Set.of([key, elsewhere, stale]).size == 3
+    _ = send("ann", "start 6")
+    _ = send("twin", "start 6")
+
+    // The last three are what someone might try for a wild seahorse, which has no key.
+    var guesses: List<Text> = [elsewhere, stale, "{key}0", "0{key}", key + key, "ann", "none", "0"]
+    for at in 0..key.size {
+      guesses.push("{key[..at]}{if key[at] == '0' { "1" } else { "0" }}{key[at + 1..]}")
+      if at > 0 { guesses.append([key[..at], key[at..]]) }
+    }
+
+    tries = guesses.map(guess => "lagoon {guess}") + ["cove {key}", "nowhere {key}"]
+    for at, tried in tries {
+      // The move that follows a wrong key is never read.
+      reply = write_bytes("thief{at}", "rejoin {tried}\nrest\n", 1s)
+      expect reply.bytes() == "{words.greeting}\n! No seat there has that key.\n"
+      expect reply.is_closed()
+      close("thief{at}")
+    }
+
+    expect send("thief", "rejoin lagoon").ends_with("! Type: rejoin REEF KEY\n")
+    expect send("twin", "rejoin lagoon {key}") == "! You're already at cove.\n"
+    expect receive("ann") == "" and send("ann", "look").contains("Morning 1 of 4")
+    expect send("new", "rejoin lagoon {key}").contains("You are ann: ")
+  })
+}
+
+test "a key is only shown to its owner, and ends with the game that they left" with scenarios {
+  with_server(() => {
+    _ = send("ann", "join ann")
+    key = key_for("bo", "bo")
+    var told = send("ann", "start 6")
+    _ = send("new", "rejoin lagoon {key}")
+    close("new")
+    for _ in 0..7 { told += send("ann", "look\nrest") }
+    expect told.contains("bo is back.") and told.contains("The tide turns")
+    expect not told.contains(key)
+
+    _ = send("another", "join bo\nstart 6")
+    expect send("late", "rejoin lagoon {key}").ends_with("! No seat there has that key.\n")
   })
 }

@@ -45,6 +45,14 @@ pub type Reef {
   claim every method {
     if (old @game) is not none and @game is not none { keeps_seats(old @members, @members) }
   }
+  // In a game, a seat only changes hands when its key is used or its player leaves.
+  claim every method except [rejoin, leave] {
+    if (old @game) is not none and @game is not none { @members == old @members }
+  }
+  // Nothing but a person's own move is ever chosen for them.
+  claim every method except [play, choose] {
+    before Reef.choose(reef, seat, _) { reef.is_held_by(seat, :wild) }
+  }
   claim if @game is some(played) { played.deal.rankings.size == @members.size }
   claim @members.all_distinct(member => member.name)
   claim every member in @members { (member.presence is :wild) == (member.key is none) }
@@ -59,6 +67,26 @@ spec fn carries_on(was: Game, now: Game) -> Bool {
 spec fn keeps_seats(before: [Member], after: [Member]) -> Bool {
   after.size == before.size
     and every seat, was in before { after[seat].name == was.name and after[seat].key == was.key }
+}
+
+spec fn Reef.is_held_by(self, seat: Seat, holder: Presence) -> Bool {
+  seat < @members.size and @members[seat].presence == holder
+}
+
+// `choice` is `move`, with each name replaced by the seat that has it.
+spec fn Reef.is_meant_by(self, choice: Choice, move: Move) -> Bool {
+  match (choice, move) {
+    (:rest, :rest) => true
+    (:reach(seat), :link(name)) => @is_named(seat, name)
+    (:invite(seats, dance), :invite(guests, wanted)) => dance == wanted
+      and seats.size == guests.size
+      and every at, seat in seats { @is_named(seat, guests[at]) }
+    else => false
+  }
+}
+
+spec fn Reef.is_named(self, seat: Seat, name: Name) -> Bool {
+  seat < @members.size and @members[seat].name == name
 }
 
 pub fn Reef.new(take name: Name, turn_time: Duration, seed: Int) -> Reef {
@@ -118,6 +146,11 @@ pub fn Reef.client_in(self, seat: Seat) -> ClientId? {
 
 // Gives the seat that has this key to `client`, in place of any client that had it.
 pub fn Reef.rejoin(edit self, client: ClientId, key: Str) {
+  claim any seat in 0..@members.size { @is_key_to(seat, key) and @is_held_by(seat, :here(client)) }
+  claim @members.size == (old @members).size and every seat, was in old @members {
+    @is_held_by(seat, was.presence) or (@is_key_to(seat, key) and @is_held_by(seat, :here(client)))
+  }
+
   seat = @seat_with_key(key) else panic("the key was checked")
   @members[seat].presence = :here(client)
   @tell_everyone("{@members[seat].name} is back.")
@@ -125,6 +158,15 @@ pub fn Reef.rejoin(edit self, client: ClientId, key: Str) {
 }
 
 pub fn Reef.leave(edit self, client: ClientId) {
+  // The client gives up its own seat, and nobody else's.
+  claim if @game is not none {
+    any seat in 0..(old @members).size {
+      (old self).is_held_by(seat, :here(client))
+        and @members
+          == (old @members).with_item_at(seat, Member { ..(old @members)[seat], presence: :away })
+    }
+  }
+
   seat = @seat_of(client)
   if @game is none {
     member = @members.remove(seat)
@@ -192,6 +234,16 @@ pub fn Reef.start(edit self, client: ClientId, wanted: PlayerCount?) {
 }
 
 pub fn Reef.play(edit self, client: ClientId, move: Move) {
+  // The move is made as it was typed, for the sender's own seat. Wild seahorses may then move too.
+  claim before Reef.choose(reef, seat, choice) {
+    reef.is_held_by(seat, :wild)
+      or ((old self).is_held_by(seat, :here(client)) and (old self).is_meant_by(choice, move))
+  }
+
+  claim if succeeds {
+    any Reef.choose(_, seat, _) returned _ { (old self).is_held_by(seat, :here(client)) }
+  }
+
   if @game is none { fail refusal("The game hasn't begun. Type: start") }
 
   seat = @seat_of(client)
@@ -214,6 +266,9 @@ fn Reef.seat_named(self, name: Name) -> Seat {
 }
 
 fn Reef.choose(edit self, seat: Seat, take choice: Choice) {
+  claim before Game.choose(_, chooser, chosen) { chooser == seat and chosen == old choice }
+  claim if succeeds { Game.choose returned _ }
+
   edit played = @game else panic("a game is under way")
   played.choose(seat, choice)
 }

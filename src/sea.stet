@@ -26,6 +26,8 @@ pub type Sea {
   clients: Table<ClientId, Client> = Table(),
   next_client: Int = 0,
 }
+  // With the claim of `connect`, this means that no two connections ever get the same id.
+  claim every method { @next_client >= old @next_client }
 
 fn Sea.visit_tables(edit self, edit visitor: Visitor) {
   @reefs.visit(edit visitor)
@@ -78,6 +80,8 @@ pub fn Sea.tell(edit self, edit tx: Tx, client: ClientId, text: Str, is_last: Bo
 }
 
 pub fn Sea.connect(edit self, edit tx: Tx) -> ClientId {
+  claim Int(result) == old @next_client and @next_client > old @next_client
+
   client = ClientId(@next_client)
   @next_client += 1
   @clients.put(client, Client {})
@@ -94,6 +98,14 @@ pub fn Sea.disconnect(edit self, edit tx: Tx, client: ClientId) {
 }
 
 pub fn Sea.run(edit self, edit tx: Tx, client: ClientId, command: Command) {
+  // A command only ever acts for the client that sent it.
+  claim before Reef.play(_, mover, move) { mover == client and command == :play(move) }
+  claim before Reef.rejoin(_, taker, key) {
+    taker == client and command is :rejoin(_, sent) and sent == key
+  }
+
+  claim before Reef.join(_, joiner, _, _) { joiner == client }
+
   match command {
     :join(name, reef_name) => @join(edit tx, client, name, reef_name)
     :rejoin(reef_name, key) => @rejoin(edit tx, client, reef_name, key)

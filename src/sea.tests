@@ -88,3 +88,22 @@ test "a client that falls too far behind is cut off, and its outbox stops growin
   expect outbox.is_last and outbox.text.ends_with("You fell too far behind.\n")
   expect outbox.text.size < max_outbox_size + 100
 }
+
+// A connection may have read another line by the time that its seat is taken over.
+test "a client whose seat was taken over can't move for it, or give it up" {
+  var sea = Sea { turn_time: 1s }, tx = Tx.for_test()
+  var ann = Player { client: sea.connect(edit tx) }
+  sea.run(edit tx, ann.client, :join("ann", "lagoon"))
+  sea.run(edit tx, ann.client, :start(6))
+  ann.read_output(edit sea)
+
+  taker = sea.connect(edit tx)
+  sea.run(edit tx, taker, :rejoin("lagoon", ann.key))
+  _ = sea.take_outbox(taker)
+  expect sea.run(edit tx, ann.client, each(Command.play(:rest), :look)) fails command.Refusal { .. }
+
+  sea.disconnect(edit tx, ann.client)
+  expect not sea.has_output(taker)
+  sea.run(edit tx, taker, :play(:rest))
+  expect sea.take_outbox(taker).text.contains("Morning 2 of 4")
+}

@@ -24,6 +24,10 @@ fn disconnect(client: ClientId) {
 }
 
 pub fn handle_connection(edit connection: listener.Connection) {
+  // A connection only acts as, and reads the outbox of, the client that was made for it.
+  claim before sea.Sea.run(_, _, client, _) { sea.Sea.connect returned client }
+  claim before sea.Sea.take_outbox(_, client) { sea.Sea.connect returned client }
+
   session = Session { client: shared_state.change(Shared, (state, tx) => state.connect(edit tx)) }
   loop {
     outbox = shared_state.change(Shared, (state, _) => state.take_outbox(session.client))
