@@ -75,6 +75,7 @@ spec fn reaches_are_playable(choices: [Choice?], linked: Links) -> Bool {
 
 pub fn Game.new(take dealt: Deal) -> Game {
   claim result.deal == old dealt and result.turn == :morning(1)
+  claim every seat in 0..result.players() { result.is_waiting_for(seat) }
 
   players = dealt.rankings.size
   Game { deal: dealt, links: Links(players), choices: List.filled(players, none) }
@@ -83,6 +84,10 @@ pub fn Game.new(take dealt: Deal) -> Game {
 pub fn Game.players(self) -> Size { @choices.size }
 
 pub fn Game.is_waiting_for(self, seat: Seat) -> Bool {
+  require seat < @players()
+
+  claim never panics
+
   @turn is not :over and @links.is_loose(seat) and @choices[seat] is none
 }
 

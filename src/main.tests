@@ -318,3 +318,29 @@ test "a key is only shown to its owner, and ends with the game that they left" w
     expect send("late", "rejoin lagoon {key}").ends_with("! No seat there has that key.\n")
   })
 }
+
+test "a player who keeps coming back and never chooses can't hold up a game, at any reef"
+    with scenarios {
+  with_server(() => {
+    reefs = ["lagoon", "cove"]
+    keys = reefs.map(name => key_for("stall-{name}-0", "bo {name}"))
+    for name in reefs { _ = send(name, "join ann {name}\nstart 6") }
+
+    // Each try takes over the seat from the one before, so bo is always waited for.
+    started = checkpoint().at
+    var told: List<Text> = ["", ""], tries = 0
+    while checkpoint().at - started < 7 * 121_000 {
+      tries += 1
+      for at, name in reefs {
+        _ = send("stall-{name}-{tries}", "rejoin {name} {keys[at]}\nlook\nlink bo\nstart 5")
+        told[at] += receive(name)
+      }
+
+      wait(50s)
+    }
+
+    for at, name in reefs {
+      expect (told[at] + receive(name)).count("The tide turns") == 1
+    }
+  })
+}

@@ -53,6 +53,23 @@ pub type Reef {
   claim every method except [play, choose] {
     before Reef.choose(reef, seat, _) { reef.is_held_by(seat, :wild) }
   }
+  // Nobody can put off the end of a turn.
+  claim every pub method {
+    if (old @game) is some(was) and @game is some(now) and now.turn == was.turn {
+      @turn_ends == old @turn_ends
+    }
+  }
+  // Nor can they cut it short. It ends when its time is up, or all who are here have chosen.
+  claim every method except [call_time] {
+    before Reef.end_turn(reef) { not reef.is_waiting_for_someone() }
+  }
+  // A game never sits waiting for people who have left.
+  claim every pub method {
+    if @game is not none and ((old @game) is none or (old self).is_waiting_for_someone()) {
+      @is_waiting_for_someone()
+    }
+  }
+  claim if @game is some(played) { played.turn is not :over }
   claim if @game is some(played) { played.deal.rankings.size == @members.size }
   claim @members.all_distinct(member => member.name)
   claim every member in @members { (member.presence is :wild) == (member.key is none) }
@@ -71,6 +88,11 @@ spec fn keeps_seats(before: [Member], after: [Member]) -> Bool {
 
 spec fn Reef.is_held_by(self, seat: Seat, holder: Presence) -> Bool {
   seat < @members.size and @members[seat].presence == holder
+}
+
+spec fn Reef.is_waiting_for_someone(self) -> Bool {
+  @game is some(played)
+    and any seat, member in @members { member.presence is :here(_) and played.is_waiting_for(seat) }
 }
 
 // `choice` is `move`, with each name replaced by the seat that has it.
@@ -206,6 +228,8 @@ fn Reef.briefing(self, seat: Seat) -> Text {
 
 // The people who have yet to choose. Nobody waits for one who is away.
 fn Reef.awaited(self) -> List<Name> {
+  claim result.is_empty() == not @is_waiting_for_someone()
+
   var names = List<Name>()
   for seat, member in @members {
     if member.presence is :here(_) and @current_game().is_waiting_for(seat) {
@@ -274,6 +298,14 @@ fn Reef.choose(edit self, seat: Seat, take choice: Choice) {
 }
 
 fn Reef.begin_turn(edit self) {
+  // Each turn gets its full time.
+  claim any Clock.monotonic() returned now { @turn_ends == now + @turn_time }
+  claim if (old @game) is some(was) {
+    @game is some(now) and now.turn == was.turn and every seat, member in @members {
+      member.presence is :wild or now.is_waiting_for(seat) == was.is_waiting_for(seat)
+    }
+  }
+
   @turn_ends = Clock.monotonic() + @turn_time
   for seat in 0..@members.size {
     if @members[seat].presence is not :wild {
@@ -285,10 +317,19 @@ fn Reef.begin_turn(edit self) {
   }
 }
 
-pub fn Reef.is_out_of_time(self) -> Bool { @game is not none and Clock.monotonic() >= @turn_ends }
+pub fn Reef.is_out_of_time(self) -> Bool {
+  claim result == (@game is not none and any Clock.monotonic() returned now { now >= @turn_ends })
+
+  @game is not none and Clock.monotonic() >= @turn_ends
+}
 
 // Ends the turn if its time has run out.
 pub fn Reef.call_time(edit self) {
+  // Whoever is silent, the game then moves on.
+  claim if (old @game) is some(was) and @game is some(now) {
+    (turns_left(now.turn) < turns_left(was.turn)) == (Reef.is_out_of_time returned true)
+  }
+
   if not @is_out_of_time() { return }
 
   @tell_everyone("Time is up for {@awaited().join(", ")}.")
@@ -298,10 +339,28 @@ pub fn Reef.call_time(edit self) {
 
 // More than one turn may end, as when every person is linked and only wild seahorses are loose.
 fn Reef.end_turns_that_are_ready(edit self) {
-  while @game is not none and @awaited().is_empty() { @end_turn() }
+  claim @game is none or @is_waiting_for_someone()
+  claim if (old @game) is some(was) and @game is some(now) and now.turn == was.turn {
+    @turn_ends == old @turn_ends
+  }
+
+  while @game is not none and @awaited().is_empty() {
+    invariant if @game is some(now) {
+      (old @game) is some(was)
+        and carries_on(was, now)
+        and @members == old @members
+        and (turns_left(now.turn) < turns_left(was.turn) or @turn_ends == old @turn_ends)
+    }
+
+    @end_turn()
+  }
 }
 
 fn Reef.end_turn(edit self) {
+  claim if (old @game) is some(was) and @game is some(now) {
+    turns_left(now.turn) < turns_left(was.turn)
+  }
+
   before = @game.take() else panic("a game is under way")
   var after = copy before
   after.end_turn()
