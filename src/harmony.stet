@@ -8,6 +8,7 @@ import ./verdict
 // Deals until the rankings have a harmony, which most do.
 pub fn fair_deal(players: PlayerCount, edit rng: random.Rng) -> Deal {
   claim result.rankings.size == players
+  claim find(result.rankings) is not none
 
   loop {
     dealt = Deal(players, edit rng)

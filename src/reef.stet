@@ -71,6 +71,8 @@ pub type Reef {
   }
   claim if @game is some(played) { played.turn is not :over }
   claim if @game is some(played) { played.deal.rankings.size == @members.size }
+  // Without a harmony to name, telling the ending would panic, and the game could never finish.
+  claim if @game is some(played) { harmony.find(played.deal.rankings) is not none }
   claim @members.all_distinct(member => member.name)
   claim every member in @members { (member.presence is :wild) == (member.key is none) }
 
