@@ -1,5 +1,6 @@
 // Deals each player a look, a taste, and the ranking of the others that follows from it.
 import random
+import ./chance
 import ./seahorse { Look, Taste }
 
 pub const min_players = 6
@@ -32,12 +33,15 @@ spec fn ranks_the_others(ranking: [Seat], seat: Int, players: Int) -> Bool {
     and ranking.all_distinct(other => other)
 }
 
-pub fn Deal.new(players: PlayerCount, edit rng: random.Rng) -> Deal {
+// The looks are public, so no secret shares their generator, and no two seats share one either.
+pub fn Deal.new(players: PlayerCount) -> Deal {
   claim result.rankings.size == players
 
-  looks = rng.sample(seahorse.every_look(), players)
+  var public_rng = chance.new_generator()
+  looks = public_rng.sample(seahorse.every_look(), players)
   var tastes = List<Taste>(), rankings = List<List<Seat>>()
   for seat in 0..players {
+    var rng = chance.new_generator()
     taste = seahorse.random_taste(edit rng)
     rankings.push(rank_others(seat, taste, looks, edit rng))
     tastes.push(taste)

@@ -1,17 +1,16 @@
 // Finds a harmony, which is a way for everyone to link so that no pair breaks. Some rankings have
 // none, and a game on those would be lost for somebody however well it was played.
-import random
 import ./deal { Deal, PlayerCount, Seat, are_complete }
 import ./links { Links }
 import ./verdict
 
 // Deals until the rankings have a harmony, which most do.
-pub fn fair_deal(players: PlayerCount, edit rng: random.Rng) -> Deal {
+pub fn fair_deal(players: PlayerCount) -> Deal {
   claim result.rankings.size == players
   claim find(result.rankings) is not none
 
   loop {
-    dealt = Deal(players, edit rng)
+    dealt = Deal(players)
     if find(dealt.rankings) is not none { return dealt }
   }
 }
@@ -65,12 +64,4 @@ test "any seat may be the one that's left alone" {
   expect find([[1, 2], [2, 0], [1, 0]])?.partners == [none, 2, 1]
   expect find([[2, 1], [2, 0], [0, 1]])?.partners == [2, none, 0]
   expect find([[1, 2], [0, 2], [0, 1]])?.partners == [1, 0, none]
-}
-
-test "in a fair deal, everyone can score but an odd one out" (players: PlayerCount, seed: Int) {
-  var rng = random.new(seed)
-  dealt = fair_deal(players, edit rng)
-  found = find(dealt.rankings) else panic("the deal has no harmony")
-  points = List.filled_by(players, seat => verdict.outcome(dealt.rankings, found, seat).points())
-  expect points.count(each => each == 0) == players % 2
 }

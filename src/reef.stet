@@ -1,7 +1,7 @@
 // A reef is where one group of players gathers and plays. It uses no sockets, and leaves what it
 // has to say as letters for its caller to deliver.
-import random
 import sha256
+import ./chance
 import ./command { Move, Name, refusal }
 import ./deal { PlayerCount, Seat, max_players, min_players }
 import ./game { Choice, Game, turns_left }
@@ -24,7 +24,6 @@ data Member { name: Name, presence: Presence, key: Text? = none }
 pub type Reef {
   name: Name,
   turn_time: Duration,
-  rng: random.Rng,
   members: List<Member> = [],
   game: Game? = none,
   turn_ends: MonotonicTime = MonotonicTime.distant_past(),  // only used during a game
@@ -113,9 +112,7 @@ spec fn Reef.is_named(self, seat: Seat, name: Name) -> Bool {
   seat < @members.size and @members[seat].name == name
 }
 
-pub fn Reef.new(take name: Name, turn_time: Duration, seed: Int) -> Reef {
-  Reef { name, turn_time, rng: random.new(seed) }
-}
+pub fn Reef.new(take name: Name, turn_time: Duration) -> Reef { Reef { name, turn_time } }
 
 pub fn Reef.take_letters(edit self) -> List<Letter> { replace(edit @letters, []) }
 
@@ -251,11 +248,12 @@ pub fn Reef.start(edit self, client: ClientId, wanted: PlayerCount?) {
   if players < @members.size { fail refusal("{@members.size} have gathered. Type: start") }
 
   @tell_everyone("{@members[@seat_of(client)].name} begins the game.")
-  wild_names = wild.pick_names(@names(), players - @members.size, edit @rng)
+  var rng = chance.new_generator()
+  wild_names = wild.pick_names(@names(), players - @members.size, edit rng)
   @members.append(wild_names.map(name => Member { name, presence: :wild }))
   if wild_names.size > 0 { @tell_everyone("From the wild: {wild_names.join(", ")}.") }
 
-  @game = Game(harmony.fair_deal(players, edit @rng))
+  @game = Game(harmony.fair_deal(players))
   @begin_turn()
 }
 
@@ -313,7 +311,8 @@ fn Reef.begin_turn(edit self) {
     if @members[seat].presence is not :wild {
       @tell(seat, @briefing(seat))
     } else if @current_game().is_waiting_for(seat) {
-      choice = wild.choose(view.of(@current_game(), seat), edit @rng)
+      var rng = chance.new_generator()
+      choice = wild.choose(view.of(@current_game(), seat), edit rng)
       @choose(seat, choice) catch _ { panic("a wild seahorse's choice is legal") }
     }
   }

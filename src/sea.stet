@@ -126,9 +126,7 @@ fn Sea.reef_of(self, client: ClientId) -> Name {
 fn Sea.join(edit self, edit tx: Tx, client: ClientId, name: Name, reef_name: Name) {
   @check_is_outside(client)
   @clients.at_to_edit(client).reef = reef_name
-  if not @reefs.has(reef_name) {
-    @reefs.put(reef_name, Reef(reef_name, @turn_time, seed: Random.below(Int.max_value())))
-  }
+  if not @reefs.has(reef_name) { @reefs.put(reef_name, Reef(reef_name, @turn_time)) }
 
   key = codec.hex(Random.bytes(16))
   @change_reef(edit tx, reef_name, (edit reef) => reef.join(client, name, key))

@@ -1,3 +1,4 @@
+import clock { FakeRandom }
 import random
 import ./deal { Deal, PlayerCount }
 
@@ -32,9 +33,10 @@ test "a seahorse that's alone would rather have even its last choice" {
   expect outcomes([[1, 2], [0, 2], [1, 0]], [(0, 1)]) == [:lasting(2), :lasting(2), :alone]
 }
 
-test "outcomes agree with a plain model" (players: PlayerCount, seed: Int) {
+test "outcomes agree with a plain model" (players: PlayerCount, seed: u64)
+    with Random = FakeRandom { seed } {
   var rng = random.new(seed), seats: List<Seat> = List.filled_by(players, seat => seat)
-  dealt = Deal(players, edit rng)
+  dealt = Deal(players)
   rng.shuffle(edit seats)
   pairs = List.filled_by(players / 2, i => (seats[2 * i], seats[2 * i + 1]))
 

@@ -1,12 +1,13 @@
+import clock { FakeRandom }
 import ./deal { PlayerCount }
 import ./game { Game }
 import ./harmony
 import ./verdict
 
 // Plays a whole game among wild seahorses. It fails if one of them makes an illegal choice.
-fn play(players: PlayerCount, seed: Int) -> Game {
+fn play(players: PlayerCount, seed: u64) -> Game {
   var rng = random.new(seed)
-  var played = Game(harmony.fair_deal(players, edit rng))
+  var played = with Random = FakeRandom { seed } { Game(harmony.fair_deal(players)) }
   while played.turn is not :over {
     for seat in 0..players {
       if played.is_waiting_for(seat) {
@@ -22,7 +23,7 @@ fn play(players: PlayerCount, seed: Int) -> Game {
 
 test "wild seahorses play by the rules, and all link but an odd one out" (
   players: PlayerCount,
-  seed: Int,
+  seed: u64,
 ) {
   expect play(players, seed).links.loose_seats().size == players % 2
 }
@@ -38,7 +39,7 @@ test "most who play with care score, and few who leave it to the current" {
   players = each(6..=10)
   var careful = 0, drifting = 0
   for seed in 0..50 {
-    played = play(players, seed)
+    played = play(players, u64(seed))
     careful += scorers(played)
 
     var idle = Game(played.deal)
