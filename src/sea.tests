@@ -1,4 +1,9 @@
-import ./game { Dance }
+import ./game { Dance, Game }
+
+// The game at the lagoon, secrets and all.
+pub fn peek() -> Game? {
+  shared_state.read(Shared, sea => reef.peek(try sea.reefs.get("lagoon")))
+}
 
 // With so few clients and names, random steps often run into each other.
 type Who = Int where 0 <= it < 3
