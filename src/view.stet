@@ -1,6 +1,8 @@
 // What one player may know about a game. Until the game is over, all that a player is told comes
 // from their View, so a secret that isn't here can't leak.
-import ./deal { Seat }
+part view_proofs
+
+import ./deal { Deal, Seat }
 import ./game { Game, Step, Turn }
 import ./seahorse { Look, Taste, Trait }
 
@@ -35,6 +37,10 @@ pub data View {
 }
 
 pub fn of(played: Game, seat: Seat) -> View {
+  require seat < played.players()
+
+  claim never panics
+
   View {
     seat,
     look: played.deal.looks[seat],
