@@ -1,5 +1,7 @@
 // The rules of one game. In each turn everyone chooses in secret, and `end_turn` then plays all the
 // choices together, so it doesn't matter who types fastest.
+part game_proofs
+
 import ./deal { Deal, Seat }
 import ./links { Links, at_most_one_is_loose, keeps_links }
 import ./seahorse { Trait }
@@ -174,6 +176,26 @@ pub fn Game.end_turn(edit self) {
     @steps == old @steps
   }
 
+  // A reach is recorded once, in its own wave, as being for the seahorse that it was for.
+  claim every from in 0..@players() {
+    every to in 0..@players() {
+      @times_reached(from, to)
+        == (old self).times_reached(from, to)
+          + Int((old @turn) is :wave(_) and (old @choices)[from] == :reach(to))
+    }
+  }
+
+  // The waves go on while more than two are loose. A reach that misses has no say in that, or in
+  // who is linked.
+  claim if (old @turn) is :wave(wave) {
+    met = partners_after(old @links, old @choices)
+    if wave < waves and met.count(partner => partner is none) > 2 {
+      @turn == :wave(wave + 1) and @links.partners == met and @adrift == old @adrift
+    } else {
+      @turn is :over
+    }
+  }
+
   // Until the current comes, nobody is linked to a partner they didn't reach for.
   claim every seat, partner in @links.partners {
     if partner is some(other) and (old @links).partners[seat] is none {
@@ -195,6 +217,14 @@ pub fn Game.end_turn(edit self) {
     }
     :wave(wave) => {
       for from, choice in @choices {
+        invariant every seat in 0..@players() {
+          every to in 0..@players() {
+            @times_reached(seat, to)
+              == (old self).times_reached(seat, to)
+                + Int(seat < from and @choices[seat] == :reach(to))
+          }
+        }
+
         if choice is some(:reach(to)) { @reaches.push(Reach { from, to }) }
       }
 
@@ -226,10 +256,16 @@ spec fn invites(choices: [Choice?], host: Seat, guest: Seat) -> Bool {
   host < choices.size and choices[host] is some(:invite(guests, _)) and guests.has(guest)
 }
 
-// `steps` has one step for each invitation that was returned, and no others.
+// `steps` has one step for each invitation that was returned, and no others. They're in the order
+// of the seats, so their order gives nothing away.
 spec fn are_the_dances(steps: [Step], morning: Int, choices: [Choice?]) -> Bool {
   steps.all_distinct(step => step)
+    and steps.strictly_sorted((a, b) => comes_before(a, b))
     and every step: Step { steps.has(step) == is_danced(step, morning, choices) }
+}
+
+spec fn comes_before(a: Step, b: Step) -> Bool {
+  a.dancer < b.dancer or (a.dancer == b.dancer and a.partner < b.partner)
 }
 
 spec fn is_danced(step: Step, morning: Int, choices: [Choice?]) -> Bool {
@@ -248,6 +284,7 @@ fn dance_steps(morning: Int, choices: [Choice?]) -> List<Step> {
   var steps = List<Step>()
   for dancer, choice in choices {
     invariant steps.all_distinct(step => step)
+    invariant steps.strictly_sorted((a, b) => comes_before(a, b))
     invariant every step: Step {
       steps.has(step) == (is_danced(step, morning, choices) and step.dancer < dancer)
     }
@@ -255,6 +292,7 @@ fn dance_steps(morning: Int, choices: [Choice?]) -> List<Step> {
     some(:invite(guests, dance)) = choice else continue
     for partner, answer in choices {
       invariant steps.all_distinct(step => step)
+      invariant steps.strictly_sorted((a, b) => comes_before(a, b))
       invariant every step: Step {
         steps.has(step)
           == (is_danced(step, morning, choices)
@@ -270,12 +308,28 @@ fn dance_steps(morning: Int, choices: [Choice?]) -> List<Step> {
   steps
 }
 
+spec fn tails_meet(choices: [Choice?], a: Seat, b: Seat) -> Bool {
+  a != b and choices.get(a) == some(:reach(b)) and choices.get(b) == some(:reach(a))
+}
+
+// Everyone's partner once the tails that meet have linked.
+spec fn partners_after(linked: Links, choices: [Choice?]) -> [Seat?] {
+  range_list(0, linked.partners.size).map(seat => {
+    if choices.get(seat) is some(some(:reach(other))) and tails_meet(choices, seat, other) {
+      some(other)
+    } else {
+      linked.partners[seat]
+    }
+  })
+}
+
 fn link_those_who_meet(edit linked: Links, choices: [Choice?]) {
   require choices.size == linked.partners.size
   proved require reaches_are_playable(choices, linked)
 
   claim never panics
   claim keeps_links(old linked, linked)
+  claim linked.partners == partners_after(old linked, choices)
   claim every seat, partner in linked.partners {
     if partner is some(other) and (old linked).partners[seat] is none {
       choices[seat] == :reach(other)

@@ -36,6 +36,7 @@ pub fn Links.is_loose(self, seat: Seat) -> Bool { @partners[seat] is none }
 
 pub fn Links.loose_seats(self) -> List<Seat> {
   claim every seat, partner in @partners { result.has(seat) == (partner is none) }
+  claim result.size == @partners.count(partner => partner is none)
 
   var seats = List<Seat>()
   for seat in 0..@partners.size {
