@@ -121,7 +121,7 @@ fn link_news(before: View, after: View, names: [Name]) -> List<Text> {
 
 // The break-ups, the scores and everyone's secrets.
 pub fn ending(played: Game, names: [Name]) -> Text {
-  require played.turn is :over
+  proved require played.turn is :over
 
   rankings = played.deal.rankings
   var lines: List<Text> = [heading(:over)]
