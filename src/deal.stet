@@ -60,7 +60,6 @@ fn rank_others(seat: Seat, taste: Taste, looks: [Look], edit rng: random.Rng) ->
   for other in 0..looks.size {
     invariant others.size == other - Int(seat < other)
     invariant every at, listed in others { listed == at + Int(at >= seat) }
-    invariant every earlier in 0..other { earlier == seat or others.has(earlier) }
 
     if other != seat { others.push(other) }
   }

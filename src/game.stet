@@ -283,8 +283,9 @@ fn dance_steps(morning: Int, choices: [Choice?]) -> List<Step> {
 
   var steps = List<Step>()
   for dancer, choice in choices {
-    invariant steps.all_distinct(step => step)
     invariant steps.strictly_sorted((a, b) => comes_before(a, b))
+
+    // So far, these are exactly the steps of the dancers in earlier seats.
     invariant every step: Step {
       steps.has(step) == (is_danced(step, morning, choices) and step.dancer < dancer)
     }
@@ -292,7 +293,6 @@ fn dance_steps(morning: Int, choices: [Choice?]) -> List<Step> {
     some(:invite(guests, dance)) = choice else continue
     for partner, answer in choices {
       invariant steps.all_distinct(step => step)
-      invariant steps.strictly_sorted((a, b) => comes_before(a, b))
       invariant every step: Step {
         steps.has(step)
           == (is_danced(step, morning, choices)
