@@ -5,6 +5,7 @@ part game_proofs
 import ./deal { Deal, Seat }
 import ./links { Links, at_most_one_is_loose, keeps_links }
 import ./seahorse { Trait }
+import ./view
 
 pub const dance_mornings = 3
 pub const waves = 4  // The last morning has this many tries at linking.

@@ -21,6 +21,23 @@ pub fn choices_look_alike(
   )
 }
 
+// Nobody's view changes when a choice is made, or when one is refused.
+pub fn a_choice_changes_no_view(
+  played: Game,
+  seat: Seat,
+  choice: Choice,
+  viewer: Seat,
+) -> ProofOnly<Bool> fails nothing {
+  require viewer < played.players()
+
+  claim result
+
+  var after = copy played
+  after.choose(seat, choice) catch _ {}
+  proof view.shows_no_secret(played, after, viewer)
+  proof_only(view.of(played, viewer) == view.of(after, viewer))
+}
+
 // Once a morning is over, the game is just the same whichever invitations weren't returned, and
 // whichever dance was chosen by those who didn't dance.
 pub fn unreturned_invitations_vanish(edit a: Game, edit b: Game) -> ProofOnly<Bool> {
