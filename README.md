@@ -45,20 +45,55 @@ A turn ends once everyone has chosen, or its time is up.
 
 ## What's proved, and what's tested
 
-Proved, of the code that runs the game, for every call that returns:
-- Nobody is linked to more than one partner, and no link is undone during play.
-- Two who reach for each other in a wave are linked. Nobody gets a partner that they didn't reach for,
-  except from the current at the end, after which at most one seahorse is alone.
-- A pair breaks exactly when one of them and an outsider each prefer the other to what they have. So
-  two who are each other's first choice always last.
-- Only a lasting pair scores, both of them do, and the points follow the partner's place.
-- Rankings never change during a game.
-- Two dance only if each invited the other.
+A proof covers the calls that return, unless it says that there's no panic. The proofs are about a
+game's state and what each player may know of it. The words that players are sent are only tested.
 
-Only tested:
-- That the text sent to players matches all of this, and gives away no secret.
-- That rankings follow tastes, that every deal has a way for all pairs to last, and that a returned
-  invitation always becomes a dance.
-- Reading commands, keys, time limits, lost connections, players acting at once, and wild seahorses.
+**Links and scores**
+- Proved: Nobody is linked to more than one partner, and no link is undone during play. Two who reach
+  for each other in a wave are linked. Nobody gets a partner that they didn't reach for, except from
+  the current at the end, after which at most one seahorse is alone.
+- Proved: A pair breaks exactly when one of them and an outsider each prefer the other to what they
+  have, so two who are each other's first choice always last. Only a lasting pair scores, both of them
+  do, and the points follow the partner's place. Reaching that verdict never panics.
+- Only tested: that the ending reports the verdict, and the order in which the current pairs the loose.
 
-test/play.py plays 40 games at once against the built server, and checks every score by itself.
+**Rankings**
+- Proved: Each ranking holds every other seahorse exactly once. During a game, no ranking changes and
+  each seat keeps its name and its key. A reef doesn't put a game away until it's over.
+- Checked on every deal: The server deals again until its search finds a way for all pairs to last.
+  That search is only tested.
+- Only tested: that rankings follow tastes, that each seahorse's luck is drawn separately, and
+  that the server only drops a reef once everyone has left.
+
+**Dances**
+- Proved: A morning's dances are exactly its returned invitations, each with the dance that was chosen,
+  and earlier mornings are kept. The game refuses a choice exactly when the rules forbid it.
+
+**Secrets**
+- Proved: A player's view of a game depends only on what the whole reef sees, their own taste and
+  ranking, the wishes that dances have shown, the glows that they felt, and the reaches that they made
+  or felt. The ending, which shows every ranking, is only written once the game is over.
+- Proved: A choice changes no view until its turn ends, and who has yet to choose doesn't depend on what
+  was chosen. A morning leaves the game just the same whichever invitations weren't returned.
+- Only tested: that each player is sent their own view and nothing more, and that a wild seahorse acts
+  on its own. src/secrecy.tests plays random games twice, with other people's rankings, tastes, keys
+  and unreturned choices changed, and one player has to be sent the same bytes in both. It doesn't
+  change the wild seahorses' rankings, since their moves follow from those.
+- Not checked: what could be learned from how long the server takes to reply.
+
+**Who may move**
+- Proved: A move is only made for the seat that the sender's connection holds, or for a wild seahorse.
+  During a game, a seat only changes hands when its whole key is given or its player leaves.
+- Only tested: reading a line as a command, that each key is different and is shown only to its owner,
+  and that a wrong key or a takeover closes the connection.
+
+**Finishing**
+- Proved: Whatever was or wasn't chosen, playing a turn never panics and moves the game on, so it's over
+  within seven turns. No player can put off a turn's deadline, or end a turn while someone who is
+  connected has yet to choose. A turn is never kept open for people who have left, and it ends when the
+  reef finds that its time is up.
+- Only tested: that the clock is looked at, that a lost connection is noticed, and that wild seahorses'
+  moves and the words for a turn never panic.
+
+Players who act at the same time are tested on a simulated network. test/play.py plays 40 games at
+once against the built server, and checks every score by itself.
