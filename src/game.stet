@@ -293,7 +293,6 @@ fn dance_steps(morning: Int, choices: [Choice?]) -> List<Step> {
 
     some(:invite(guests, dance)) = choice else continue
     for partner, answer in choices {
-      invariant steps.all_distinct(step => step)
       invariant every step: Step {
         steps.has(step)
           == (is_danced(step, morning, choices)

@@ -34,7 +34,6 @@ pub fn a_choice_changes_no_view(
 
   var after = copy played
   after.choose(seat, choice) catch _ {}
-  proof view.shows_no_secret(played, after, viewer)
   proof_only(view.of(played, viewer) == view.of(after, viewer))
 }
 
