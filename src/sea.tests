@@ -112,3 +112,20 @@ test "a client whose seat was taken over can't move for it, or give it up" {
   sea.run(edit tx, taker, :play(:rest))
   expect sea.take_outbox(taker).text.contains("Morning 2 of 4")
 }
+
+test "a client whose seat was taken over can't take it back as its connection closes" {
+  var sea = Sea { turn_time: 1s }, tx = Tx.for_test()
+  var ann = Player { client: sea.connect(edit tx) }
+  sea.run(edit tx, ann.client, :join("ann", "lagoon"))
+  sea.run(edit tx, ann.client, :start(6))
+  ann.read_output(edit sea)
+
+  taker = sea.connect(edit tx)
+  for client in [taker, ann.client] { sea.run(edit tx, client, :rejoin("lagoon", ann.key)) }
+  expect sea.take_outbox(ann.client).is_last
+  sea.disconnect(edit tx, ann.client)
+
+  expect not sea.take_outbox(taker).is_last
+  sea.run(edit tx, taker, :play(:rest))
+  expect sea.take_outbox(taker).text.contains("Morning 2 of 4")
+}
