@@ -109,6 +109,9 @@ pub fn Sea.run(edit self, edit tx: Tx, client: ClientId, command: Command) {
   // Once a client has been told to go, nothing that it sends has any effect.
   claim if (old @clients).at(client).outbox.is_last { identical(self, old self) }
 
+  // Its connection may have read a line before it saw its last message.
+  if @clients.at(client).outbox.is_last { return }
+
   match command {
     :join(name, reef_name) => @join(edit tx, client, name, reef_name)
     :rejoin(reef_name, key) => @rejoin(edit tx, client, reef_name, key)

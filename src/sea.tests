@@ -105,7 +105,12 @@ test "a client whose seat was taken over can't move for it, or give it up" {
   taker = sea.connect(edit tx)
   sea.run(edit tx, taker, :rejoin("lagoon", ann.key))
   _ = sea.take_outbox(taker)
-  expect sea.run(edit tx, ann.client, each(Command.play(:rest), :look)) fails command.Refusal { .. }
+  typed = each(Command.play(:rest), :look)
+  sea.run(edit tx, ann.client, typed)
+  expect sea.take_outbox(ann.client).text == "Your seat was taken over with your key.\n"
+
+  // Even if its connection carried on after that, it would have no seat.
+  expect sea.run(edit tx, ann.client, typed) fails command.Refusal { .. }
 
   sea.disconnect(edit tx, ann.client)
   expect not sea.has_output(taker)
