@@ -39,12 +39,27 @@ def connect():
     return socket.create_connection(ADDRESS, timeout=30)
 
 
+def connect_narrowly():
+    """The system holds little for such a connection, so unread output piles up in the server."""
+    client = socket.socket()
+    client.settimeout(30)
+    client.setsockopt(socket.SOL_SOCKET, socket.SO_RCVBUF, 1024)
+    client.setsockopt(socket.IPPROTO_TCP, socket.TCP_MAXSEG, 100)
+    client.connect(ADDRESS)
+    return client
+
+
+def stop_reading(client):
+    client.sendall(b"start 10\n" + b"rest\n" * 3 + b"help\n" * 1000)
+
+
 def play_alone(client):
     client.sendall(b"start 10\n" + b"rest\n" * 3)
     read_until(client, "wave 1")
 
 
 def check_crowd(open_connection, behave):
+    """However the crowd behaves, ten who came first can play their game to its end."""
     with small_server(), contextlib.ExitStack() as clients:
         players = [clients.enter_context(connect()) for _ in range(10)]
         for seat, player in enumerate(players):
@@ -73,3 +88,4 @@ _, most_files = resource.getrlimit(resource.RLIMIT_NOFILE)
 resource.setrlimit(resource.RLIMIT_NOFILE, (most_files, most_files))
 
 check_crowd(connect, play_alone)
+check_crowd(connect_narrowly, stop_reading)
