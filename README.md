@@ -11,6 +11,8 @@ only if nobody in your pair would rather be with someone who would rather be wit
 
 `--turn-time 45s` changes how long players have for each turn, which is two minutes by default. To
 let other machines in, listen on `0.0.0.0:7000`. Nothing is encrypted, and nothing is saved.
+The server takes about 1,600 connections for each GB of memory, and tells any more that the sea is
+full. It goes by the machine's or the container's memory, unless you set a limit like `STET_MEMORY=1G`.
 
 Each player connects with `nc 127.0.0.1 7000` or telnet. To try it alone, type this, and five wild
 seahorses will play with you:

@@ -7,7 +7,7 @@ import ./command { Command, Name, refusal }
 import ./reef { ClientId, Reef }
 import ./words
 
-const max_outbox_size = 64 << 10  // A client that falls further behind than this is disconnected.
+pub const max_outbox_size = 64 << 10  // A client that falls further behind is disconnected.
 const clock_tick = 500ms
 const output_added = tasks.Notify.new()
 

@@ -13,6 +13,9 @@ pub const options: listener.Options = listener.Options {
   idle_timeout: 5m,  // long enough to read the help before joining
   shutdown_timeout: 4s,
   files_per_connection: 0,
+  // This decides how many are let in. A client that stops reading holds the most: about 280 KB, in
+  // its outbox and the listener's buffers. A game adds up to 30 KB.
+  memory_per_connection: 5 * sea.max_outbox_size,
   limits: tasks.Limits { cpu: :per_slice(10s), memory: 2 << 20 },
 }
 
