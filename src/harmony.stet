@@ -19,13 +19,25 @@ pub fn fair_deal(players: PlayerCount) -> Deal {
 pub fn find(rankings: [List<Seat>]) -> Links? {
   proved require are_complete(rankings)
 
+  // A search that stopped early would tell anyone who timed it roughly where the harmony is.
+  claim if succeeds { breaks_no_pair.calls.size == pairings(rankings.size) }
+
   nobody_linked = Links(rankings.size)
   complete(rankings, nobody_linked, nobody_linked.loose_seats())
 }
 
+// How many ways there are to pair off this many seats, leaving one out if they're odd.
+spec fn pairings(seats: Int) -> Int {
+  if seats < 2 { return 1 }
+  (seats - 1) * pairings(seats - 2) + if seats % 2 == 1 { pairings(seats - 1) } else { 0 }
+}
+
 fn complete(rankings: [List<Seat>], linked: Links, unplaced: [Seat]) -> Links? {
   proved require are_complete(rankings)
+  proved require unplaced.all_distinct(seat => seat)
   decreases unplaced.size
+
+  claim if succeeds { breaks_no_pair.calls.size == pairings(unplaced.size) }
 
   if unplaced.size < 2 {
     return if breaks_no_pair(rankings, linked) { copy linked } else { none }
