@@ -23,7 +23,7 @@ pub fn find(rankings: [List<Seat>]) -> Links? {
   claim if succeeds { breaks_no_pair.calls.size == pairings(rankings.size) }
 
   nobody_linked = Links(rankings.size)
-  complete(rankings, nobody_linked, nobody_linked.loose_seats())
+  complete(rankings, nobody_linked, nobody_linked.loose_seats()).first()
 }
 
 // How many ways there are to pair off this many seats, leaving one out if they're odd.
@@ -32,29 +32,33 @@ spec fn pairings(seats: Int) -> Int {
   (seats - 1) * pairings(seats - 2) + if seats % 2 == 1 { pairings(seats - 1) } else { 0 }
 }
 
-fn complete(rankings: [List<Seat>], linked: Links, unplaced: [Seat]) -> Links? {
+// Returns every harmony that can be made from `linked` by pairing off `unplaced`.
+fn complete(rankings: [List<Seat>], linked: Links, unplaced: [Seat]) -> List<Links> {
   proved require are_complete(rankings)
-  proved require unplaced.all_distinct(seat => seat)
   decreases unplaced.size
 
   claim if succeeds { breaks_no_pair.calls.size == pairings(unplaced.size) }
 
   if unplaced.size < 2 {
-    return if breaks_no_pair(rankings, linked) { copy linked } else { none }
+    return if breaks_no_pair(rankings, linked) { [copy linked] } else { [] }
   }
 
   first = unplaced[0]
-  for partner in unplaced[1..] {
+  others = unplaced[1..]
+  var found = List<Links>()
+  for at, partner in others {
+    invariant breaks_no_pair.calls.size == at * pairings(unplaced.size - 2)
+
     var next = copy linked
     next.link(first, partner)
-    rest = unplaced[1..].filter(seat => seat != partner)
 
     // allow(deep-input): each level places at least one of ten players
-    if complete(rankings, next, rest) is some(found) { return found }
+    found.append(complete(rankings, next, others[..at] + others[at + 1..]))
   }
 
   // With an odd number, `first` may be the one who's left alone.
-  if unplaced.size % 2 == 1 { complete(rankings, linked, unplaced[1..]) } else { none }
+  if unplaced.size % 2 == 1 { found.append(complete(rankings, linked, others)) }
+  found
 }
 
 fn breaks_no_pair(rankings: [List<Seat>], linked: Links) -> Bool {

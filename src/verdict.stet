@@ -39,10 +39,12 @@ pub fn are_drawn_together(rankings: [List<Seat>], links: Links, a: Seat, b: Seat
 
 fn is_tempted(rankings: [List<Seat>], links: Links, seat: Seat) -> Bool {
   require links.partners.size == rankings.size, seat < rankings.size
+  proved require are_complete(rankings)
 
   claim result == any other in 0..rankings.size { would_elope(rankings, links, seat, other) }
 
-  for other in 0..rankings.size {
+  // Going by seat would make the time that this takes depend on where the tempter sits.
+  for other in rankings[seat] {
     if are_drawn_together(rankings, links, seat, other) { return true }
   }
 
