@@ -75,6 +75,7 @@ expect parse(" ") == none
 expect parse("join") fails Refusal { .. }
 expect parse("join seventeenletters1") fails Refusal { .. }
 expect parse("join a\x1b[2J") fails Refusal { .. }
+expect parse("join You") fails Refusal { .. }
 expect parse("start 10") == :start(10)
 expect parse("start {each("5", "11", "-6", "six")}") fails Refusal { .. }
 expect parse("invite bo, to to sway") == :play(:invite(["bo", "to"], :sway))
