@@ -75,3 +75,24 @@ test "the ending says so if every pair lasts, or none does" {
   expect ending(happy, names).contains("The reef is in harmony!")
   expect ending(sad, names).ends_with("Nobody wins.")
 }
+
+test "no name makes two seahorses seem to have the same partner" {
+  var played = last_morning()
+  reach(edit played, [(0, 1), (1, 0), (2, 3), (3, 2)])
+  played.end_turn()
+  seen = view.of(played, 0)
+
+  // Only a word that the table itself uses could be mistaken for one.
+  for word in standing(seen, names).lower_ascii().words() {
+    name = Name.of(word.trim_chars(ascii_set(".,:"))) else continue
+    if names.has(name) { continue }
+
+    for seat in 0..names.size {
+      var renamed = copy names
+      renamed[seat] = name
+      table_text = standing(seen, renamed)
+      last_cells = table_text.lines().last_items(5).filter_map(row => row.split_text("  ").last())
+      expect Set.of(last_cells.map(cell => Text(cell))).size == 5
+    }
+  }
+}
