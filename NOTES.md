@@ -22,6 +22,7 @@
 
 ## Other rules that a player would notice
 - A name is 1 to 16 ASCII letters or digits, and is unique at its reef. Capitals are ignored.
+  No seahorse or reef may be called `you`.
 - Anyone at a reef may start its game. Nobody can join a reef during a game, or watch it.
 - You may change your choice until the turn ends. Whoever hasn't chosen by then rests.
 - Everyone can see who has yet to choose, but resting looks the same as inviting.

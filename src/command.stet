@@ -5,8 +5,10 @@ import ./game { Dance }
 const default_reef = "lagoon"
 
 // The name of a seahorse or a reef. Other players see it, so it can't hold anything that would pass
-// for a message or upset a terminal.
-pub type Name = Text where 1 <= it.size <= 16, it.bytes.all(byte => byte is 'a'..='z' | '0'..='9')
+// for a message or upset a terminal. Nor can it be "you", which is what the server calls the
+// reader.
+pub type Name = Text
+  where 1 <= it.size <= 16, it.bytes.all(byte => byte is 'a'..='z' | '0'..='9'), it != "you"
 
 // A choice for this turn, with the seahorses still named as the player named them.
 pub type Move = invite(guests: List<Name>, dance: Dance) | link(Name) | rest
@@ -50,7 +52,8 @@ pub fn parse(line: [u8]) -> Command? {
 }
 
 fn parse_name(word: Str) -> Name {
-  Name.of(word) else fail refusal("A name is 1 to 16 plain letters or digits.")
+  Name.of(word)
+    else fail refusal("A name is 1 to 16 plain letters or digits, and can't be \"you\".")
 }
 
 fn parse_count(word: Str) -> PlayerCount {
