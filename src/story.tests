@@ -96,3 +96,13 @@ test "no name makes two seahorses seem to have the same partner" {
     }
   }
 }
+
+test "a glow is still shown once that seahorse has linked with another" {
+  var played = first_morning()
+  played.choose(0, :invite([2], :flash))
+  played.choose(2, :invite([0], :circle))
+  for _ in 0..game.dance_mornings { played.end_turn() }
+  reach(edit played, [(2, 3), (3, 2)])
+  played.end_turn()
+  expect standing(view.of(played, 0), names).contains("  warm, linked to di\n")
+}
