@@ -106,3 +106,28 @@ test "a glow is still shown once that seahorse has linked with another" {
   played.end_turn()
   expect standing(view.of(played, 0), names).contains("  warm, linked to di\n")
 }
+
+test "nothing that's known of a seahorse hides anything else in its row" {
+  var seen = view.of(last_morning(), 0), tables = Set<Text>()
+  wishes: List<List<Wish>> = [[], seen.wishes[..1], seen.wishes]
+  glows: List<Glow?> = [none, :bright, :warm, :pale]
+
+  // A partner has always reached for the viewer, so that needn't be shown.
+  partners_and_reaches: List<(Seat?, Int)> = [(none, 0), (none, 1), (2, 0), (2, 1), (3, 0), (0, 1)]
+  for shown in wishes {
+    for glow in glows {
+      for (partner, reaches_for_viewer) in partners_and_reaches {
+        seen.others[0] = Other {
+          ..seen.others[0],
+          wishes: shown,
+          glow,
+          partner,
+          reaches_for_viewer,
+        }
+
+        is_new = tables.add(standing(seen, names))
+        expect is_new
+      }
+    }
+  }
+}
