@@ -35,13 +35,15 @@ pub fn standing(seen: View, names: [Name]) -> Text {
 }
 
 fn toward_viewer(seen: View, other: Other, names: [Name]) -> Text {
-  if other.partner is some(partner) {
-    return if partner == seen.seat { "linked to you" } else { "linked to {names[partner]}" }
-  }
-
   var signs = List<Text>()
   if other.glow is some(glow) { signs.push(glow.name) }
-  if other.reaches_for_viewer > 0 { signs.push("has reached for you") }
+  if other.partner == seen.seat {
+    signs.push("linked to you")
+  } else {
+    if other.reaches_for_viewer > 0 { signs.push("has reached for you") }
+    if other.partner is some(partner) { signs.push("linked to {names[partner]}") }
+  }
+
   if signs.is_empty() { "?" } else { signs.join(", ") }
 }
 
