@@ -91,6 +91,9 @@ pub fn Game.is_waiting_for(self, seat: Seat) -> Bool {
 
   claim never panics
 
+  // The game waits for just those who may still move in this turn, and haven't.
+  claim result == (is_allowed(self, seat, :rest) and @choices[seat] is none)
+
   @turn is not :over and @links.is_loose(seat) and @choices[seat] is none
 }
 

@@ -320,12 +320,15 @@ fn Reef.begin_turn(edit self) {
 
 pub fn Reef.is_out_of_time(self) -> Bool {
   claim result == (@game is not none and any Clock.monotonic() returned now { now >= @turn_ends })
+  claim if succeeds and @game is not none { Clock.monotonic returned _ }
 
   @game is not none and Clock.monotonic() >= @turn_ends
 }
 
 // Ends the turn if its time has run out.
 pub fn Reef.call_time(edit self) {
+  claim if succeeds { Reef.is_out_of_time returned _ }
+
   // Whoever is silent, the game then moves on.
   claim if (old @game) is some(was) and @game is some(now) {
     (turns_left(now.turn) < turns_left(was.turn)) == (Reef.is_out_of_time returned true)
