@@ -116,7 +116,11 @@ pub fn Reef.new(take name: Name, turn_time: Duration) -> Reef { Reef { name, tur
 
 pub fn Reef.take_letters(edit self) -> List<Letter> { replace(edit @letters, []) }
 
-pub fn Reef.is_deserted(self) -> Bool { not @members.any(member => member.presence is :here(_)) }
+pub fn Reef.is_deserted(self) -> Bool {
+  claim result == every member in @members { member.presence is :away | :wild }
+
+  not @members.any(member => member.presence is :here(_))
+}
 
 fn Reef.names(self) -> List<Name> { @members.map(member => member.name) }
 

@@ -90,6 +90,9 @@ pub fn Sea.connect(edit self, edit tx: Tx) -> ClientId {
 }
 
 pub fn Sea.disconnect(edit self, edit tx: Tx, client: ClientId) {
+  // A lost connection costs nobody else their seat.
+  claim before Reef.leave(_, leaver) { leaver == client }
+
   if @clients.at(client).reef is some(name) {
     @change_reef(edit tx, name, (edit reef) => reef.leave(client))
   }
@@ -159,6 +162,9 @@ fn Sea.check_is_outside(self, client: ClientId) {
 
 // Every change to a reef goes through here, so that its letters are delivered in order.
 fn Sea.change_reef<E>(edit self, edit tx: Tx, name: Name, change: fn(edit Reef) fails E) {
+  // A reef, and its game, are never dropped while anyone is at it.
+  claim if succeeds and not @reefs.has(name) { Reef.is_deserted returned true }
+
   edit reef = @reefs.at_to_edit(name)
   change(edit reef)
   letters = reef.take_letters()
