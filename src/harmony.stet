@@ -19,11 +19,22 @@ pub fn fair_deal(players: PlayerCount) -> Deal {
 pub fn find(rankings: [List<Seat>]) -> Links? {
   proved require are_complete(rankings)
 
+  claim if result is some(found) { is_harmony(rankings, found) }
+
   // A search that stopped early would tell anyone who timed it roughly where the harmony is.
   claim if succeeds { breaks_no_pair.calls.size == pairings(rankings.size) }
 
   nobody_linked = Links(rankings.size)
   complete(rankings, nobody_linked, nobody_linked.loose_seats()).first()
+}
+
+// Nobody who has a partner would leave it for someone who would have them.
+spec fn is_harmony(rankings: [List<Seat>], linked: Links) -> Bool {
+  every seat in 0..rankings.size {
+    linked.partners.size == rankings.size and every other in 0..rankings.size {
+      linked.partners[seat] is none or not verdict.would_elope(rankings, linked, seat, other)
+    }
+  }
 }
 
 // How many ways there are to pair off this many seats, leaving one out if they're odd.
@@ -38,6 +49,7 @@ fn complete(rankings: [List<Seat>], linked: Links, unplaced: [Seat]) -> List<Lin
   decreases unplaced.size
 
   claim if succeeds { breaks_no_pair.calls.size == pairings(unplaced.size) }
+  claim every found in result { is_harmony(rankings, found) }
 
   if unplaced.size < 2 {
     return if breaks_no_pair(rankings, linked) { [copy linked] } else { [] }
@@ -63,6 +75,8 @@ fn complete(rankings: [List<Seat>], linked: Links, unplaced: [Seat]) -> List<Lin
 
 fn breaks_no_pair(rankings: [List<Seat>], linked: Links) -> Bool {
   proved require are_complete(rankings)
+
+  claim if result { is_harmony(rankings, linked) }
 
   for seat in 0..rankings.size {
     if verdict.outcome(rankings, linked, seat) is :broken { return false }

@@ -13,7 +13,7 @@ spec fn prefers(ranking: [Seat], other: Seat, partner: Seat?) -> Bool {
 }
 
 // Two seahorses each prefer the other to what they have.
-spec fn would_elope(rankings: [List<Seat>], links: Links, a: Seat, b: Seat) -> Bool {
+pub spec fn would_elope(rankings: [List<Seat>], links: Links, a: Seat, b: Seat) -> Bool {
   prefers(rankings[a], b, links.partners[a]) and prefers(rankings[b], a, links.partners[b])
 }
 
