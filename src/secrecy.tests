@@ -279,3 +279,27 @@ test "partway through a game, nothing has been given away early" (
 ) {
   _ = expect_secrets_kept(players, seed, length)
 }
+
+// After that, their moves follow from their rankings, and so the two games would differ.
+test "until the first morning ends, nothing depends on the wild seahorses' secrets" (
+  players: PlayerCount,
+  seed: Int,
+) {
+  var rng = random.new(seed)
+  setup = Setup { ..random_setup(players, edit rng), people: 2, spy: 0 }
+
+  // This deals every other seat again, as if they were all people's.
+  all_people = Setup { ..setup, people: players, keys: List.filled(players, 0) }
+  twin = Setup { ..setup, deal_seeds: all_people.with_other_secrets([], edit rng).deal_seeds }
+  expect deal.from_seeds(twin.deal_seeds) != deal.from_seeds(setup.deal_seeds)
+  expect heard_while_inviting(twin) == heard_while_inviting(setup)
+}
+
+// The spy invites each seahorse in turn, and nobody else moves.
+fn heard_while_inviting(setup: Setup) -> List<Text> {
+  with Shared = sea.new(turn_time), Random = FakeRandom { seed: setup.luck } {
+    var world = World(setup)
+    for guest in 0..setup.players() { _ = world.apply(:move(setup.spy, :invite([guest], :flash))) }
+    world.heard
+  }
+}
