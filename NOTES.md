@@ -9,6 +9,15 @@
   current pairs those who are left. Such a pair is judged and scored like any other.
 - **Who learns what from a dance?** The whole reef sees who danced, and one thing that each dancer
   wants. Only the two dancers feel roughly how the other ranks them.
+- **Should a game outlive its last connection?** Taken as no, so someone who plays alone with wild
+  seahorses is given a key but loses the game when the server sees their connection end. Keeping it for
+  a few minutes would need a limit on deserted reefs.
+- **Should there be limits on nuisance?** There are none. Silent people can hold a reef's ten seats, or
+  many of the server's connections, for good. Someone who rejoins thousands of times floods the others
+  with notices, which can make a player on a slow link miss turns. A time limit outside games and a
+  limit on the pace of joining would stop that, but could also turn honest players away.
+- **Should `look` replay the game?** Taken as no. It doesn't show who danced with whom, or your own
+  choices, so a player who rejoins isn't told of those.
 
 ## Rules that must always hold
 1. Nobody is linked to more than one partner at a time.
@@ -31,7 +40,7 @@
   that they joined, with wild seahorses last.
 - A player who drops out keeps their seat until the game ends, isn't waited for, and is linked and
   scored like anyone else. Outside a game, dropping out frees the name.
-- A reef and its game vanish when the last person's connection ends, so a lone player can't rejoin.
+- A reef and its game vanish when the last person's connection ends.
 - Using a key closes any other connection that has that seat. A wrong key closes your own.
 - When a game ends, all rankings are shown, and the people who are still connected can start another.
   Scores don't carry over.

@@ -29,8 +29,8 @@ seahorses will play with you:
 | `invite NAME... to DANCE` | Invites up to two to dance, or three in a game of nine or ten. |
 | `link NAME` | Reaches for a tail, on the last morning. |
 | `rest` | Does nothing this turn. |
-| `rejoin REEF KEY` | Takes your seat back if you were cut off. You get the key when you join. |
-| `look`, `help`, `quit` | Shows all that you know, explains the game, or leaves. |
+| `rejoin REEF KEY` | Takes your seat back if you were cut off, unless everyone has left the reef. You get the key when you join. |
+| `look`, `help`, `quit` | Shows your ranking and what you know of each seahorse, explains the game, or leaves. |
 
 1. **The deal.** Everyone has a color, a rhythm and a perch, and secretly wants one of each in a
    partner. Your first wish outweighs the other two, your second outweighs the third, and chance
@@ -61,11 +61,12 @@ game's state and what each player may know of it. The words that players are sen
 
 **Rankings**
 - Proved: Each ranking holds every other seahorse exactly once. During a game, no ranking changes and
-  each seat keeps its name and its key. A reef doesn't put a game away until it's over.
+  each seat keeps its name and its key. A reef doesn't put a game away until it's over, and a change to
+  a reef only drops it if everyone has left.
 - Checked on every deal: The server deals again until its search finds a way for all pairs to last.
-  That search is only tested.
-- Only tested: that rankings follow tastes, that each seahorse's luck is drawn separately, and
-  that the server only drops a reef once everyone has left.
+  It's proved that no pair would break in what the search finds. That it pairs everyone but an odd one
+  out is only tested.
+- Only tested: that rankings follow tastes, and that each seahorse's luck is drawn separately.
 
 **Dances**
 - Proved: A morning's dances are exactly its returned invitations, each with the dance that was chosen,
@@ -79,13 +80,17 @@ game's state and what each player may know of it. The words that players are sen
   was chosen. A morning leaves the game just the same whichever invitations weren't returned.
 - Only tested: that each player is sent their own view and nothing more, and that a wild seahorse acts
   on its own. src/secrecy.tests plays random games twice, with other people's rankings, tastes, keys
-  and unreturned choices changed, and one player has to be sent the same bytes in both. It doesn't
-  change the wild seahorses' rankings, since their moves follow from those.
-- Not checked: what could be learned from how long the server takes to reply.
+  and unreturned choices changed, and one player has to be sent the same bytes in both. It only
+  changes the wild seahorses' rankings until the first morning ends, since their moves follow from those.
+- Proved: The search that checks a deal judges the same number of pairings whatever the rankings are.
+- Only tested: that the time a deal takes doesn't follow the seat of the first player's lasting partner
+  (test/timing.py). Replies don't take a constant time, and nothing else about their timing is checked.
 
 **Who may move**
 - Proved: A move is only made for the seat that the sender's connection holds, or for a wild seahorse.
   During a game, a seat only changes hands when its whole key is given or its player leaves.
+  Disconnecting a client gives up no other client's seat. A command has no effect if the message that
+  closes its connection is already waiting to be sent.
 - Only tested: reading a line as a command, that each key is different and is shown only to its owner,
   and that a wrong key or a takeover closes the connection.
 
@@ -94,8 +99,9 @@ game's state and what each player may know of it. The words that players are sen
   within seven turns. No player can put off a turn's deadline, or end a turn while someone who is
   connected has yet to choose. A turn is never kept open for people who have left, and it ends when the
   reef finds that its time is up.
-- Only tested: that the clock is looked at, that a lost connection is noticed, and that wild seahorses'
-  moves and the words for a turn never panic.
+- Only tested: that each reef is asked whether its time is up, that a lost connection is noticed, and
+  that wild seahorses' moves and the words for a turn never panic.
 
 Players who act at the same time are tested on a simulated network. test/play.py plays 40 games at
-once against the built server, and checks every score by itself.
+once against the built server, and checks every score by itself. test/crowd.py checks that a server
+with little memory turns a crowd away, and that a game under way still finishes.

@@ -17,7 +17,7 @@ pub fn heading(turn: Turn) -> Text {
   }
 }
 
-// All that the player knows, as a table in the order of their ranking.
+// What the player knows of each seahorse, as a table in the order of their ranking.
 pub fn standing(seen: View, names: [Name]) -> Text {
   var rows: List<List<Text>> = [["", "seahorse", "looks", "is known to want", "toward you"]]
   for place, other in seen.others {
