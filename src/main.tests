@@ -344,3 +344,14 @@ test "a player who keeps coming back and never chooses can't hold up a game, at 
     }
   })
 }
+
+test "someone who plays alone gets their seat back after their connection drops" with scenarios {
+  with_server(() => {
+    key = key_for("ann", "ann solo")
+    ranking = ranking_in(send("ann", "start 6"))
+    close("ann")
+    wait(500ms)
+    told = send("ann", "rejoin solo {key}")
+    expect told.contains("Morning 1 of 4") and ranking_in(told) == ranking
+  })
+}
