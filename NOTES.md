@@ -9,9 +9,6 @@
   current pairs those who are left. Such a pair is judged and scored like any other.
 - **Who learns what from a dance?** The whole reef sees who danced, and one thing that each dancer
   wants. Only the two dancers feel roughly how the other ranks them.
-- **Should a game outlive its last connection?** Taken as no, so someone who plays alone with wild
-  seahorses is given a key but loses the game when the server sees their connection end. Keeping it for
-  a few minutes would need a limit on deserted reefs.
 - **Should there be limits on nuisance?** There are none. Silent people can hold a reef's ten seats, or
   many of the server's connections, for good. Someone who rejoins thousands of times floods the others
   with notices, which can make a player on a slow link miss turns. A time limit outside games and a
@@ -28,6 +25,9 @@
 5. Nobody sees an invitation that wasn't returned, or my ranking before the game is over.
 6. Nobody else can move for my seahorse.
 7. A player who goes silent or drops out can't stop my game from finishing.
+8. If I'm cut off and use my key within two minutes, I get my seat, ranking and choice back, unless the
+   game has ended.
+9. Nobody can put off a turn's deadline by leaving and coming back.
 
 ## Other rules that a player would notice
 - A name is 1 to 16 ASCII letters or digits, and is unique at its reef. Capitals are ignored.
@@ -40,7 +40,11 @@
   that they joined, with wild seahorses last.
 - A player who drops out keeps their seat until the game ends, isn't waited for, and is linked and
   scored like anyone else. Outside a game, dropping out frees the name.
-- A reef and its game vanish when the last person's connection ends.
+- The server looks at its clock twice a second, so a turn or a deserted game can last that much longer.
+- The key of someone who typed `quit` works for as long as their game is kept.
+- A connection that the server closes, other than for `quit`, counts as cut off.
+- If the first person back in a deserted game has nothing left to choose, they're shown the turn as it
+  stood, with "Waiting for no one.", and then it ends.
 - Using a key closes any other connection that has that seat. A wrong key closes your own.
 - When a game ends, all rankings are shown, and the people who are still connected can start another.
   Scores don't carry over.

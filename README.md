@@ -29,7 +29,7 @@ seahorses will play with you:
 | `invite NAME... to DANCE` | Invites up to two to dance, or three in a game of nine or ten. |
 | `link NAME` | Reaches for a tail, on the last morning. |
 | `rest` | Does nothing this turn. |
-| `rejoin REEF KEY` | Takes your seat back if you were cut off, unless everyone has left the reef. You get the key when you join. |
+| `rejoin REEF KEY` | Takes your seat back if you were cut off. You get the key when you join. |
 | `look`, `help`, `quit` | Shows your ranking and what you know of each seahorse, explains the game, or leaves. |
 
 1. **The deal.** Everyone has a color, a rhythm and a perch, and secretly wants one of each in a
@@ -44,6 +44,12 @@ seahorses will play with you:
    you score 1 point for your last choice, and 1 more for each place above that.
 
 A turn ends once everyone has chosen, or its time is up.
+
+When a game's last connection ends, the game is kept for two minutes. Every key to it works, and nobody
+can join its reef. A rejoin ends that wait, and being deserted again begins a new one. While nobody is
+there, a turn ends only when its time is up, and choices already made stand. The reef vanishes when the
+two minutes are up or the game ends, or at once if everyone in the game last left by `quit`. An empty
+reef with no game vanishes at once too.
 
 ## What's proved, and what's tested
 

@@ -14,7 +14,7 @@ import ./talk
 claim never uses Game.choose except [Reef.choose]
 claim never uses Reef.play except [Sea.run]
 claim never uses Reef.rejoin except [Sea.run]
-claim never uses Reef.leave except [Sea.disconnect]
+claim never uses Reef.leave except [Sea.run, Sea.disconnect]
 claim never uses Sea.run except [talk.handle_connection]
 
 type TurnTime = Duration where 1s <= it <= 24h

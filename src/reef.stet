@@ -11,11 +11,15 @@ import ./story
 import ./view
 import ./wild
 
+const deserted_time = 2m  // how long a game is kept with nobody there
+
 pub type ClientId = distinct Int
 pub data Letter { to: ClientId, text: Text }
 
+pub type Departure = cut_off | quit
+
 // Only a game has wild members, and ones who are away.
-type Presence = here(ClientId) | away | wild
+type Presence = here(ClientId) | away(Departure) | wild
 
 // Whoever has the key can take the member over. A wild member has none.
 data Member { name: Name, presence: Presence, key: Text? = none }
@@ -27,6 +31,7 @@ pub type Reef {
   members: List<Member> = [],
   game: Game? = none,
   turn_ends: MonotonicTime = MonotonicTime.distant_past(),  // only used during a game
+  last_left: MonotonicTime = MonotonicTime.distant_past(),  // only used while it's deserted
   letters: List<Letter> = [],
 }
   // Nothing that happens at a reef deals a game in progress again, or takes back any of its play.
@@ -58,15 +63,16 @@ pub type Reef {
       @turn_ends == old @turn_ends
     }
   }
-  // Nor can they cut it short. It ends when its time is up, or all who are here have chosen.
+  // Nor can they cut it short. It ends when its time is up, or someone is here and all who are here
+  // have chosen.
   claim every method except [call_time] {
-    before Reef.end_turn(reef) { not reef.is_waiting_for_someone() }
-  }
-  // A game never sits waiting for people who have left.
-  claim every pub method {
-    if @game is not none and ((old @game) is none or (old self).is_waiting_for_someone()) {
-      @is_waiting_for_someone()
+    before Reef.end_turn(reef) {
+      reef.has_someone_here() and not reef.is_waiting_for_someone()
     }
+  }
+  // Nobody is ever kept waiting for people who have left.
+  claim every pub method {
+    if not (old self).is_stalled() { not @is_stalled() }
   }
   claim if @game is some(played) { played.turn is not :over }
   claim if @game is some(played) { played.deal.rankings.size == @members.size }
@@ -96,6 +102,15 @@ spec fn Reef.is_waiting_for_someone(self) -> Bool {
     and any seat, member in @members { member.presence is :here(_) and played.is_waiting_for(seat) }
 }
 
+spec fn Reef.has_someone_here(self) -> Bool {
+  any member in @members { member.presence is :here(_) }
+}
+
+// Someone is here, but the turn is still open though none of them has anything to choose.
+spec fn Reef.is_stalled(self) -> Bool {
+  @game is not none and @has_someone_here() and not @is_waiting_for_someone()
+}
+
 // `choice` is `move`, with each name replaced by the seat that has it.
 spec fn Reef.is_meant_by(self, choice: Choice, move: Move) -> Bool {
   match (choice, move) {
@@ -117,9 +132,17 @@ pub fn Reef.new(take name: Name, turn_time: Duration) -> Reef { Reef { name, tur
 pub fn Reef.take_letters(edit self) -> List<Letter> { replace(edit @letters, []) }
 
 pub fn Reef.is_deserted(self) -> Bool {
-  claim result == every member in @members { member.presence is :away | :wild }
+  claim result == every member in @members { member.presence is :away(_) | :wild }
 
   not @members.any(member => member.presence is :here(_))
+}
+
+// Nobody is here, and there's nobody to keep the reef for.
+pub fn Reef.is_abandoned(self) -> Bool {
+  if not @is_deserted() { return false }
+
+  not @members.any(member => member.presence is :away(:cut_off))
+    or Clock.monotonic() >= @last_left + deserted_time
 }
 
 fn Reef.names(self) -> List<Name> { @members.map(member => member.name) }
@@ -180,15 +203,20 @@ pub fn Reef.rejoin(edit self, client: ClientId, key: Str) {
   @members[seat].presence = :here(client)
   @tell_everyone("{@members[seat].name} is back.")
   @look(client)
+
+  // In a game that was deserted, this player may have nothing left to choose.
+  @end_turns_that_are_ready()
 }
 
-pub fn Reef.leave(edit self, client: ClientId) {
+pub fn Reef.leave(edit self, client: ClientId, departure: Departure) {
   // The client gives up its own seat, and nobody else's.
   claim if @game is not none {
     any seat in 0..(old @members).size {
       (old self).is_held_by(seat, :here(client))
-        and @members
-          == (old @members).with_item_at(seat, Member { ..(old @members)[seat], presence: :away })
+        and @members == (old @members).with_item_at(seat, Member {
+          ..(old @members)[seat],
+          presence: :away(departure),
+        })
     }
   }
 
@@ -198,7 +226,8 @@ pub fn Reef.leave(edit self, client: ClientId) {
     return @tell_everyone("{member.name} swims off. That leaves {@members.size}.")
   }
 
-  @members[seat].presence = :away
+  @members[seat].presence = :away(departure)
+  @last_left = Clock.monotonic()
   @tell_everyone("{@members[seat].name} has drifted off, but stays in the game.")
   @end_turns_that_are_ready()
 }
@@ -243,7 +272,10 @@ fn Reef.awaited(self) -> List<Name> {
   names
 }
 
-fn Reef.waiting_text(self) -> Text { "Waiting for {@awaited().join(", ")}." }
+fn Reef.waiting_text(self) -> Text {
+  names = @awaited()
+  if names.is_empty() { "Waiting for no one." } else { "Waiting for {names.join(", ")}." }
+}
 
 // Deals a game. If `wanted` is more than have gathered, wild seahorses make up the number.
 pub fn Reef.start(edit self, client: ClientId, wanted: PlayerCount?) {
@@ -346,13 +378,14 @@ pub fn Reef.call_time(edit self) {
 }
 
 // More than one turn may end, as when every person is linked and only wild seahorses are loose.
+// While the reef is deserted, only the clock ends a turn.
 fn Reef.end_turns_that_are_ready(edit self) {
-  claim @game is none or @is_waiting_for_someone()
+  claim not @is_stalled()
   claim if (old @game) is some(was) and @game is some(now) and now.turn == was.turn {
     @turn_ends == old @turn_ends
   }
 
-  while @game is not none and @awaited().is_empty() {
+  while @game is not none and not @is_deserted() and @awaited().is_empty() {
     invariant if @game is some(now) {
       (old @game) is some(was)
         and carries_on(was, now)

@@ -4,7 +4,7 @@ import codec
 import shared_state { SharedState, Table, Tx, Visitor }
 import tasks
 import ./command { Command, Name, refusal }
-import ./reef { ClientId, Reef }
+import ./reef { ClientId, Departure, Reef }
 import ./words
 
 pub const max_outbox_size = 64 << 10  // A client that falls further behind is disconnected.
@@ -18,8 +18,7 @@ data Client { outbox: Outbox = Outbox {}, reef: Name? = none }
 
 pub shared port Shared = SharedState<Sea>
 
-// A reef is kept only while a client is at it, so the listener's limit on connections bounds both
-// tables.
+// A reef is kept while a client is at it, and for a short time after its players are cut off.
 pub type Sea {
   turn_time: Duration,
   reefs: Table<Name, Reef> = Table(),
@@ -38,11 +37,13 @@ pub fn new(turn_time: Duration) -> SharedState<Sea> {
   shared_state.new(Sea { turn_time }, Sea.visit_tables)
 }
 
-// Ends the turns whose time has run out, until the server stops.
+// Ends the turns whose time has run out and drops abandoned reefs, until the server stops.
 pub fn keep_time() {
   while tasks.sleep(clock_tick) is :woke {
-    late =
-      shared_state.read(Shared, sea => sea.reefs.keys_where((_, reef) => reef.is_out_of_time()))
+    late = shared_state.read(
+      Shared,
+      sea => sea.reefs.keys_where((_, reef) => reef.is_out_of_time() or reef.is_abandoned()),
+    )
     for name in late {
       // A panic in one game mustn't end the others.
       tasks.isolated(
@@ -91,13 +92,15 @@ pub fn Sea.connect(edit self, edit tx: Tx) -> ClientId {
 
 pub fn Sea.disconnect(edit self, edit tx: Tx, client: ClientId) {
   // A lost connection costs nobody else their seat.
-  claim before Reef.leave(_, leaver) { leaver == client }
+  claim before Reef.leave(_, leaver, departure) { leaver == client and departure is :cut_off }
 
-  if @clients.at(client).reef is some(name) {
-    @change_reef(edit tx, name, (edit reef) => reef.leave(client))
-  }
-
+  @leave(edit tx, client, :cut_off)
   @clients.remove(client)
+}
+
+fn Sea.leave(edit self, edit tx: Tx, client: ClientId, departure: Departure) {
+  name = @clients.at_to_edit(client).reef.take() else return
+  @change_reef(edit tx, name, (edit reef) => reef.leave(client, departure))
 }
 
 pub fn Sea.run(edit self, edit tx: Tx, client: ClientId, command: Command) {
@@ -108,6 +111,9 @@ pub fn Sea.run(edit self, edit tx: Tx, client: ClientId, command: Command) {
   }
 
   claim before Reef.join(_, joiner, _, _) { joiner == client }
+  claim before Reef.leave(_, leaver, departure) {
+    leaver == client and command is :quit and departure is :quit
+  }
 
   // Once a client has been told to go, nothing that it sends has any effect.
   claim if (old @clients).at(client).outbox.is_last { identical(self, old self) }
@@ -124,7 +130,10 @@ pub fn Sea.run(edit self, edit tx: Tx, client: ClientId, command: Command) {
     :play(move) => @change_reef(edit tx, @reef_of(client), (edit reef) => reef.play(client, move))
     :look => @change_reef(edit tx, @reef_of(client), (edit reef) => reef.look(client))
     :help => @tell(edit tx, client, words.help)
-    :quit => @tell(edit tx, client, "Goodbye.", is_last: true)
+    :quit => {
+      @leave(edit tx, client, :quit)
+      @tell(edit tx, client, "Goodbye.", is_last: true)
+    }
   }
 }
 
@@ -162,12 +171,12 @@ fn Sea.check_is_outside(self, client: ClientId) {
 
 // Every change to a reef goes through here, so that its letters are delivered in order.
 fn Sea.change_reef<E>(edit self, edit tx: Tx, name: Name, change: fn(edit Reef) fails E) {
-  // A reef, and its game, are never dropped while anyone is at it.
-  claim if succeeds and not @reefs.has(name) { Reef.is_deserted returned true }
+  // A reef, and its game, are never dropped while anyone is at it or may still come back.
+  claim if succeeds and not @reefs.has(name) { Reef.is_abandoned returned true }
 
   edit reef = @reefs.at_to_edit(name)
   change(edit reef)
   letters = reef.take_letters()
-  if reef.is_deserted() { @reefs.remove(name) }
+  if reef.is_abandoned() { @reefs.remove(name) }
   for letter in letters { @tell(edit tx, letter.to, letter.text) }
 }

@@ -82,6 +82,8 @@ test "whatever players do, rankings stay put and nothing is left behind" (steps:
     sea.disconnect(edit tx, player.client)
   }
 
+  _ = tasks.sleep(2m)
+  sea.call_time(edit tx, "lagoon")
   expect sea.reefs.is_empty() and sea.clients.is_empty()
 }
 
