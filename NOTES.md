@@ -26,7 +26,7 @@
 6. Nobody else can move for my seahorse.
 7. A player who goes silent or drops out can't stop my game from finishing.
 8. If I'm cut off and use my key within two minutes, I get my seat, ranking and choice back, unless the
-   game has ended.
+   game has ended or been pushed out.
 9. Nobody can put off a turn's deadline by leaving and coming back.
 
 ## Other rules that a player would notice

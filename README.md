@@ -49,7 +49,8 @@ When a game's last connection ends, the game is kept for two minutes. Every key 
 can join its reef. A rejoin ends that wait, and being deserted again begins a new one. While nobody is
 there, a turn ends only when its time is up, and choices already made stand. The reef vanishes when the
 two minutes are up or the game ends, or at once if everyone in the game last left by `quit`. An empty
-reef with no game vanishes at once too.
+reef with no game vanishes at once too. At most 100 deserted games are kept, and one more pushes out the
+one that has been deserted longest.
 
 ## What's proved, and what's tested
 

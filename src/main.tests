@@ -448,3 +448,19 @@ test "friends who are cut off together can all come back at once" with scenarios
     }
   })
 }
+
+test "the 101st deserted game pushes out the one that was deserted longest" with scenarios {
+  with_server(() => {
+    keys = List.filled_by(101, at => key_for("p{at}", "ann reef{at}"))
+    for at in 0..101 { _ = send("p{at}", "start 6") }
+    for at in 0..101 {
+      close("p{at}")
+      wait(20ms)
+    }
+
+    expect send("p0", "rejoin reef0 {keys[0]}").ends_with(no_seat)
+    for at in 1..101 {
+      expect send("p{at}", "rejoin reef{at} {keys[at]}").contains("Morning 1 of 4")
+    }
+  })
+}

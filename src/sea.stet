@@ -1,13 +1,14 @@
 // The state that all connections share: the reefs, and what each client has yet to be sent. A
 // change runs on a draft, so one that's refused or panics leaves the state as it was.
 import codec
-import shared_state { SharedState, Table, Tx, Visitor }
+import shared_state { KeyQueue, SharedState, Table, Tx, Visitor }
 import tasks
 import ./command { Command, Name, refusal }
 import ./reef { ClientId, Departure, Reef }
 import ./words
 
 pub const max_outbox_size = 64 << 10  // A client that falls further behind is disconnected.
+const max_deserted_games = 100
 const clock_tick = 500ms
 const output_added = tasks.Notify.new()
 
@@ -18,10 +19,12 @@ data Client { outbox: Outbox = Outbox {}, reef: Name? = none }
 
 pub shared port Shared = SharedState<Sea>
 
-// A reef is kept while a client is at it, and for a short time after its players are cut off.
+// Each reef either has a client at it or is in `deserted`, so the listener's limit on connections
+// and `max_deserted_games` bound both tables.
 pub type Sea {
   turn_time: Duration,
   reefs: Table<Name, Reef> = Table(),
+  deserted: KeyQueue<Name> = KeyQueue(),  // The reef that's been deserted longest is first.
   clients: Table<ClientId, Client> = Table(),
   next_client: Int = 0,
 }
@@ -30,6 +33,7 @@ pub type Sea {
 
 fn Sea.visit_tables(edit self, edit visitor: Visitor) {
   @reefs.visit(edit visitor)
+  @deserted.visit(edit visitor)
   @clients.visit(edit visitor)
 }
 
@@ -171,12 +175,36 @@ fn Sea.check_is_outside(self, client: ClientId) {
 
 // Every change to a reef goes through here, so that its letters are delivered in order.
 fn Sea.change_reef<E>(edit self, edit tx: Tx, name: Name, change: fn(edit Reef) fails E) {
-  // A reef, and its game, are never dropped while anyone is at it or may still come back.
-  claim if succeeds and not @reefs.has(name) { Reef.is_abandoned returned true }
+  // A reef, and its game, are only dropped once they're abandoned, or to make room.
+  claim if succeeds and not @reefs.has(name) {
+    Reef.is_abandoned returned true or Sea.keep_deserted returned _
+  }
 
   edit reef = @reefs.at_to_edit(name)
   change(edit reef)
   letters = reef.take_letters()
-  if reef.is_abandoned() { @reefs.remove(name) }
+  if not reef.is_deserted() {
+    @deserted.remove(name)
+  } else if reef.is_abandoned() {
+    @drop_reef(name)
+  } else {
+    @keep_deserted(name)
+  }
+
   for letter in letters { @tell(edit tx, letter.to, letter.text) }
+}
+
+// A reef that was already deserted keeps its place in the queue.
+fn Sea.keep_deserted(edit self, name: Name) {
+  @deserted.push_back(name)
+  if @deserted.size() > max_deserted_games {
+    @drop_reef(@deserted.first() else panic("the queue is full"))
+  }
+}
+
+fn Sea.drop_reef(edit self, name: Name) {
+  require @reefs.at(name).is_deserted()
+
+  @reefs.remove(name)
+  @deserted.remove(name)
 }

@@ -1,3 +1,4 @@
+import clock { FakeRandom }
 import ./game { Dance, Game }
 
 // The game at the lagoon, secrets and all.
@@ -84,7 +85,7 @@ test "whatever players do, rankings stay put and nothing is left behind" (steps:
 
   _ = tasks.sleep(2m)
   sea.call_time(edit tx, "lagoon")
-  expect sea.reefs.is_empty() and sea.clients.is_empty()
+  expect sea.reefs.is_empty() and sea.deserted.is_empty() and sea.clients.is_empty()
 }
 
 test "a client that falls too far behind is cut off, and its outbox stops growing" {
@@ -135,4 +136,54 @@ test "a client whose seat was taken over can't take it back as its connection cl
   expect not sea.take_outbox(taker).is_last
   sea.run(edit tx, taker, :play(:rest))
   expect sea.take_outbox(taker).text.contains("Morning 2 of 4")
+}
+
+// Six of these reefs start with a client, and the other six are the next to be pushed out.
+type Solo = Int where 0 <= it < 12
+type Visit = rejoin(Solo) | drop(Solo) | quit(Solo) | pass_turn
+
+test "the games that are kept are the 100 that were deserted last" (visits: List<Visit>)
+    with Random = FakeRandom { seed: 1 } {
+  var sea = Sea { turn_time: 10s }, tx = Tx.for_test(), keys = List<Text>()
+  var present = Map<Int, ClientId>(), kept = List<Int>(), turns_passed = 0
+  for at in 0..106 {
+    client = sea.connect(edit tx)
+    sea.run(edit tx, client, :join("ann", "reef{at}"))
+    sea.run(edit tx, client, :start(6))
+    keys.push((sea.take_outbox(client).text.cut_text("reef{at} ").1 else panic("no key"))[..32])
+    if at < 6 {
+      present[at] = client
+    } else {
+      sea.disconnect(edit tx, client)
+      kept.push(at)
+    }
+  }
+
+  for visit in visits {
+    match visit {
+      :rejoin(at) => {
+        if present.has(at) { continue }
+        client = sea.connect(edit tx)
+        sea.run(edit tx, client, :rejoin("reef{at}", keys[at]))
+        expect sea.take_outbox(client).text.contains("You are ann: ") == kept.has(at)
+        if kept.has(at) { present[at] = client }
+        kept.retain(other => other != at)
+      }
+      :drop(at) => {
+        sea.disconnect(edit tx, present.swap_remove(at) else continue)
+        kept.push(at)
+        if kept.size > 100 { _ = kept.remove(0) }
+      }
+      :quit(at) => sea.run(edit tx, present.swap_remove(at) else continue, :quit)
+      :pass_turn => {
+        // No game can end before its waves begin.
+        if turns_passed == game.dance_mornings { continue }
+        turns_passed += 1
+        _ = tasks.sleep(10s)
+        for at in reverse 0..keys.size { sea.call_time(edit tx, "reef{at}") }
+      }
+    }
+
+    expect Set.of(sea.reefs.keys()) == Set.of((kept + present.keys()).map(at => Name("reef{at}")))
+  }
 }
