@@ -1,22 +1,25 @@
 #!/usr/bin/env python3
 """Sends a crowd at a server that has little memory.
 
-The server has to turn the crowd away before it runs out, so that a game under way can finish."""
+The server has to turn the crowd away before it runs out, so that a game under way can finish, even
+while it keeps as many deserted games as it can."""
 import contextlib
 import os
+import re
 import resource
 import socket
 import subprocess
 
 ADDRESS = ("127.0.0.1", int(os.environ["PORT"]))
-MEMORY = "32M"
-CROWD = 900  # more than that memory can hold
+CROWD = 900  # more than either server's memory can hold
+DESERTED = 100  # how many deserted games are kept
+TURNS = ["Morning 1", "Morning 2", "Morning 3", "wave 1", "wave 2", "wave 3", "wave 4"]
 
 
 @contextlib.contextmanager
-def small_server():
+def small_server(memory):
     server = subprocess.Popen([os.environ["PROGRAM"], "--listen", "%s:%d" % ADDRESS],
-                              stdout=subprocess.PIPE, env={**os.environ, "STET_MEMORY": MEMORY})
+                              stdout=subprocess.PIPE, env={**os.environ, "STET_MEMORY": memory})
     try:
         server.stdout.readline()
         yield
@@ -58,9 +61,51 @@ def play_alone(client):
     read_until(client, "wave 1")
 
 
-def check_crowd(open_connection, behave):
+def desert_large_game(reef):
+    """Ten with the longest names dance all that they can, and drop. Returns a line to rejoin by."""
+    names = [f"seahorsenumber{seat:02}" for seat in range(10)]
+    with contextlib.ExitStack() as clients:
+        players = [clients.enter_context(connect()) for _ in names]
+        for name, player in zip(names, players):
+            player.sendall(f"join {name} {reef}\n".encode())
+            rejoin = re.search(r"rejoin .*\n", read_until(player, "Gathered"))[0]
+        players[0].sendall(b"start\n")
+
+        for turn in TURNS:
+            for seat, player in enumerate(players):
+                read_until(player, turn)
+                guests = " ".join(names[(seat + step) % 10] for step in (1, 5, 9))
+                if turn.startswith("Morning"):
+                    player.sendall(f"invite {guests} to circle\n".encode())
+                elif turn != TURNS[-1]:
+                    player.sendall(f"link {names[(seat + 1) % 10]}\n".encode())
+
+        for player in players:
+            drop(player)
+    return rejoin
+
+
+def drop(client):
+    """Returns once the server has closed its end too."""
+    client.shutdown(socket.SHUT_WR)
+    while client.recv(1 << 16):
+        pass
+
+
+def desert_many_games():
+    """Deserts more games than memory could hold, and returns a line to rejoin each that's kept."""
+    for number in range(10_000):
+        with connect() as client:
+            client.sendall(f"join ann solo{number}\nstart 6\n".encode())
+            read_until(client, "Morning 1")
+            drop(client)
+    return [desert_large_game(f"desertedreef{number:04}") for number in range(DESERTED)]
+
+
+def check_crowd(open_connection, behave, memory="32M", fewest=30, prepare=list):
     """However the crowd behaves, ten who came first can play their game to its end."""
-    with small_server(), contextlib.ExitStack() as clients:
+    with small_server(memory), contextlib.ExitStack() as clients:
+        rejoins = prepare()
         players = [clients.enter_context(connect()) for _ in range(10)]
         for seat, player in enumerate(players):
             player.sendall(f"join p{seat}\n".encode())
@@ -73,14 +118,21 @@ def check_crowd(open_connection, behave):
                 break
             client.sendall(f"join stranger reef{number}\n".encode())
             behave(client)
-        assert 30 <= number < CROWD - 1, f"{number} were let in"
+        assert fewest <= number < CROWD - 1, f"{number} were let in"
 
-        for turn in ["Morning 1", "Morning 2", "Morning 3", "wave 1", "wave 2", "wave 3", "wave 4"]:
+        for turn in TURNS:
             for player in players:
                 read_until(player, turn)
                 player.sendall(b"rest\n")
         for player in players:
             read_until(player, "The tide turns")
+            drop(player)
+
+        for rejoin in rejoins:
+            with connect() as client:
+                client.sendall(rejoin.encode())
+                read_until(client, "wave 4")
+                drop(client)
 
 
 # It should be memory that limits the server, and not files.
@@ -89,3 +141,6 @@ resource.setrlimit(resource.RLIMIT_NOFILE, (most_files, most_files))
 
 check_crowd(connect, play_alone)
 check_crowd(connect_narrowly, stop_reading)
+
+# This is the least memory that a server can be given.
+check_crowd(connect_narrowly, stop_reading, memory="16M", fewest=10, prepare=desert_many_games)
