@@ -2,11 +2,10 @@
 // with a plain model of whose key works, which turn it is, and who has chosen.
 import clock { FakeRandom }
 import codec
-import shared_state
 import tasks
+import ./clients { ask, connect, disconnect }
 import ./reef { ClientId }
 import ./sea { Shared }
-import ./talk
 
 const turns: List<Text> = [
   "Morning 1", "Morning 2", "Morning 3", "wave 1", "wave 2", "wave 3", "wave 4",
@@ -75,21 +74,6 @@ fn Model.wait(edit self, seconds: Int) {
     if tick >= @deadline { @end_turn(tick) }
     @now += 500
   }
-}
-
-fn connect() -> ClientId {
-  shared_state.change(Shared, (state, tx) => state.connect(edit tx))
-}
-
-fn disconnect(client: ClientId) {
-  shared_state.change(Shared, (state, tx) => state.disconnect(edit tx, client))
-}
-
-// Returns the reply to the line, without anything that was sent earlier.
-fn ask(client: ClientId, line: Str) -> Text {
-  _ = shared_state.change(Shared, (state, _) => state.take_outbox(client))
-  talk.type_line(client, line)
-  shared_state.change(Shared, (state, _) => state.take_outbox(client)).text
 }
 
 fn key_of(who: Int) -> List<u8> { List.filled(16, u8(who)) }

@@ -3,8 +3,8 @@
 import clock { FakeRandom }
 import codec
 import random
-import shared_state
 import tasks
+import ./clients { connect, disconnect, receive }
 import ./deal { Deal, PlayerCount, Seat }
 import ./game { Choice, Dance, Game, Step, Turn }
 import ./harmony
@@ -32,14 +32,6 @@ data World {
   clients: List<ClientId> = [],
   passer_by: ClientId,
   heard: List<Text> = [],
-}
-
-fn connect() -> ClientId {
-  shared_state.change(Shared, (state, tx) => state.connect(edit tx))
-}
-
-fn receive(client: ClientId) -> Text {
-  shared_state.change(Shared, (state, _) => state.take_outbox(client)).text
 }
 
 fn Setup.players(self) -> Size { @deal_seeds.size - 1 }
@@ -89,7 +81,7 @@ fn World.apply(edit self, event: Event) -> Bool {
     :move(seat, choice) => talk.type_line(@clients[seat], @line_for(choice))
     :line(seat, line) => talk.type_line(@clients[seat], line)
     :drop(seat) => {
-      shared_state.change(Shared, (state, tx) => state.disconnect(edit tx, @clients[seat]))
+      disconnect(@clients[seat])
       @clients[seat] = connect()
     }
     :rejoin(seat) => {

@@ -1,0 +1,151 @@
+// Ann sits at a reef while others do all that they can to be noticed. She has to be sent just the
+// lines that a plain model of the limit allows, and they have to get their own answers in full.
+import clock { FakeRandom }
+import tasks
+import ./clients { ask, connect, disconnect, receive }
+import ./reef { ClientId }
+import ./sea { Shared }
+
+with Shared = sea.new(24h), Random = FakeRandom { seed: 1 }
+
+type Who = Int where 0 <= it < 2
+type Times = Int where 1 <= it <= 20
+type Seconds = Int where 1 <= it <= 61
+
+// Each of a pest's acts begins by coming to the reef, if it isn't there.
+type Act = take_over | drop | quit | chatter
+type Step = pester(Who, Act, Times) | pester_elsewhere | start | wait(Seconds)
+
+data Pest { name: Text, client: ClientId? = none, rejoin: Text? = none }
+
+// `announced` has the second at which ann was told of each coming or going.
+data World {
+  ann: ClientId,
+  pests: List<Pest> = [Pest { name: "bo" }, Pest { name: "cy" }],
+  has_started: Bool = false,
+  now: Int = 0,
+  announced: List<Int> = [],
+}
+
+fn World.new() -> World {
+  ann = connect()
+  _ = ask(ann, "join ann")
+  World { ann }
+}
+
+fn World.expect_notice(edit self, notice: Str) {
+  is_allowed = @announced.count(at => @now - at <= 60) < 30
+  expect receive(@ann) == if is_allowed { "{notice}\n" } else { "" }
+  if is_allowed { @announced.push(@now) }
+}
+
+fn World.gathered(self) -> Int { 1 + @pests.count(pest => pest.client is not none) }
+
+fn World.arrive(edit self, who: Who) {
+  client = connect()
+  name = @pests[who].name
+  if @pests[who].rejoin is some(line) {
+    told = ask(client, line)
+    expect told.starts_with("{name} is back.\n")
+    expect told.contains(if @has_started { "You are {name}: " } else { "Gathered at lagoon: " })
+    if replace(edit @pests[who].client, client) is some(replaced) { disconnect(replaced) }
+    return @expect_notice("{name} is back.")
+  }
+
+  [welcome, advice, gathered, _] = ask(client, "join {name}").lines() else panic("it's cut short")
+  expect welcome == "Welcome to lagoon, {name}." and gathered.contains(name)
+  @pests[who] = Pest { name, client, rejoin: advice.cut_text("type: ").1 }
+  @expect_notice("{name} swims in. That makes {@gathered()}.")
+}
+
+fn World.leave(edit self, who: Who) {
+  disconnect(@pests[who].client.take() else panic("the pest is here"))
+  name = @pests[who].name
+  if @has_started {
+    return @expect_notice("{name} has drifted off, but stays in the game.")
+  }
+
+  @pests[who].rejoin = none
+  @expect_notice("{name} swims off. That leaves {@gathered()}.")
+}
+
+fn World.pester(edit self, who: Who, act: Act) {
+  if @pests[who].client is none { @arrive(who) }
+  client = @pests[who].client else panic("the pest is here")
+  match act {
+    :take_over => @arrive(who)
+    :drop => @leave(who)
+    :quit => {
+      expect ask(client, "quit") == "Goodbye.\n"
+      @leave(who)
+    }
+    :chatter => {
+      for line in ["look", "help", "rest", "invite ann to sway", "link ann", "join ann", "hello"] {
+        expect ask(client, line) != ""
+      }
+
+      if @has_started { expect ask(client, "start 6").starts_with("!") }
+    }
+  }
+}
+
+fn World.apply(edit self, step: Step) {
+  match step {
+    :pester(who, act, times) => {
+      for _ in 0..times { @pester(who, act) }
+    }
+    :pester_elsewhere => {
+      _ = ask(connect(), "join host{@now} cove")
+      for _ in 0..20 {
+        client = connect()
+        _ = ask(client, "join pest cove")
+        disconnect(client)
+      }
+    }
+    :start => {
+      if @has_started { return }
+      for who in 0..2 { @pester(who, :chatter) }
+      expect ask(@ann, "start 6").contains("Morning 1 of 4")
+      @has_started = true
+    }
+    :wait(seconds) => {
+      _ = tasks.sleep(1s * seconds)
+      @now += seconds
+    }
+  }
+
+  expect receive(@ann) == ""
+  if not @has_started {
+    expect ask(@ann, "look").lines()[0].count(",") + 1 == @gathered()
+  }
+}
+
+test "whatever the others do, a player is told of 30 comings and goings a minute, and no more" (
+  steps: List<Step>,
+) {
+  var world = World()
+  for step in steps { world.apply(step) }
+}
+
+test "each of 2,000 uses of a key is answered, and 30 are announced" {
+  var world = World()
+  world.apply(:start)
+  world.apply(:wait(61))
+  world.announced.clear()
+  for _ in 0..2000 { world.arrive(0) }
+  expect world.announced.size == 30
+
+  world.apply(:wait(61))
+  world.arrive(0)
+  expect world.announced.size == 31
+}
+
+test "a pest that never stops is announced again as each notice becomes a minute old" {
+  var world = World()
+  for _ in 0..200 {
+    world.apply(:pester(0, :drop, 1))
+    world.apply(:wait(1))
+  }
+
+  expect world.announced.size == 4 * 30
+}
