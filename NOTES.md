@@ -9,10 +9,6 @@
   current pairs those who are left. Such a pair is judged and scored like any other.
 - **Who learns what from a dance?** The whole reef sees who danced, and one thing that each dancer
   wants. Only the two dancers feel roughly how the other ranks them.
-- **Should there be limits on nuisance?** There are none. Silent people can hold a reef's ten seats, or
-  many of the server's connections, for good. Someone who rejoins thousands of times floods the others
-  with notices, which can make a player on a slow link miss turns. A time limit outside games and a
-  limit on the pace of joining would stop that, but could also turn honest players away.
 - **Should `look` replay the game?** Taken as no. It doesn't show who danced with whom, or your own
   choices, so a player who rejoins isn't told of those.
 
@@ -45,6 +41,8 @@
 - A connection that the server closes, other than for `quit`, counts as cut off.
 - If the first person back in a deserted game has nothing left to choose, they're shown the turn as it
   stood, with "Waiting for no one.", and then it ends.
+- Someone who rejoins is always told that they're back. That line doesn't count toward the limit on
+  comings and goings, and nor does a coming or going that nobody else is there to hear.
 - Using a key closes any other connection that has that seat. A wrong key closes your own.
 - When a game ends, all rankings are shown, and the people who are still connected can start another.
   Scores don't carry over.

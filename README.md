@@ -13,6 +13,8 @@ only if nobody in your pair would rather be with someone who would rather be wit
 let other machines in, listen on `0.0.0.0:7000`. Nothing is encrypted, and nothing is saved.
 The server takes about 1,600 connections for each GB of memory, and tells any more that the sea is
 full. It goes by the machine's or the container's memory, unless you set a limit like `STET_MEMORY=1G`.
+Nobody who has joined is dropped for silence. So silent people can keep a reef's ten seats, and their
+share of those connections, for as long as they like. If they fill your reef, pick another.
 
 Each player connects with `nc 127.0.0.1 7000` or telnet. To try it alone, type this, and five wild
 seahorses will play with you:
@@ -51,6 +53,9 @@ there, a turn ends only when its time is up, and choices already made stand. The
 two minutes are up or the game ends, or at once if everyone in the game last left by `quit`. An empty
 reef with no game vanishes at once too. At most 100 deserted games are kept, and one more pushes out the
 one that has been deserted longest.
+
+A reef announces at most 30 comings and goings in any 60 seconds. The rest are never announced, but
+nobody is turned away or slowed for it, and `look` stays true.
 
 ## What's proved, and what's tested
 

@@ -7,6 +7,7 @@ import ./deal { PlayerCount, Seat, max_players, min_players }
 import ./game { Choice, Game, turns_left }
 import ./harmony
 import ./links { keeps_links }
+import ./notices { Notices }
 import ./story
 import ./view
 import ./wild
@@ -32,6 +33,7 @@ pub type Reef {
   game: Game? = none,
   turn_ends: MonotonicTime = MonotonicTime.distant_past(),  // only used during a game
   last_left: MonotonicTime = MonotonicTime.distant_past(),  // only used while it's deserted
+  notices: Notices = Notices(),
   letters: List<Letter> = [],
 }
   // Nothing that happens at a reef deals a game in progress again, or takes back any of its play.
@@ -160,13 +162,26 @@ fn Reef.tell_everyone(edit self, text: Str) {
   for seat in 0..@members.size { @tell(seat, text) }
 }
 
+// Tells everyone but `mover` that it has come or gone, unless they've heard too much of that
+// lately.
+fn Reef.announce(edit self, mover: ClientId, text: Str) {
+  claim @letters == old @letters or Notices.admit returned true
+
+  has_listener = @members.any(member => member.presence is :here(client) and client != mover)
+  if not has_listener or not @notices.admit(Clock.monotonic()) { return }
+
+  for seat in 0..@members.size {
+    if @client_in(seat) != mover { @tell(seat, text) }
+  }
+}
+
 pub fn Reef.join(edit self, client: ClientId, name: Name, key: Str) {
   elsewhere = "Pick another reef: join {name} REEF"
   if @game is not none { fail refusal("A game is under way at {@name}. {elsewhere}") }
   if @members.size >= max_players { fail refusal("{@name} is full. {elsewhere}") }
   if @names().has(name) { fail refusal("That name is taken at {@name}.") }
 
-  @tell_everyone("{name} swims in. That makes {@members.size + 1}.")
+  @announce(client, "{name} swims in. That makes {@members.size + 1}.")
   @members.push(Member { name, presence: :here(client), key })
   @tell(@seat_of(client), "Welcome to {@name}, {name}.")
   @tell(@seat_of(client), "If you're cut off during a game, type: rejoin {@name} {key}")
@@ -201,7 +216,9 @@ pub fn Reef.rejoin(edit self, client: ClientId, key: Str) {
 
   seat = @seat_with_key(key) else panic("the key was checked")
   @members[seat].presence = :here(client)
-  @tell_everyone("{@members[seat].name} is back.")
+  notice = "{@members[seat].name} is back."
+  @announce(client, notice)
+  @tell(seat, notice)
   @look(client)
 
   // In a game that was deserted, this player may have nothing left to choose.
@@ -223,12 +240,12 @@ pub fn Reef.leave(edit self, client: ClientId, departure: Departure) {
   seat = @seat_of(client)
   if @game is none {
     member = @members.remove(seat)
-    return @tell_everyone("{member.name} swims off. That leaves {@members.size}.")
+    return @announce(client, "{member.name} swims off. That leaves {@members.size}.")
   }
 
   @members[seat].presence = :away(departure)
   @last_left = Clock.monotonic()
-  @tell_everyone("{@members[seat].name} has drifted off, but stays in the game.")
+  @announce(client, "{@members[seat].name} has drifted off, but stays in the game.")
   @end_turns_that_are_ready()
 }
 
