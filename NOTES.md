@@ -1,16 +1,7 @@
 # Notes
 
 ## Open questions about the spec
-- **Does one break-up cause another?** Taken as no. Every pair is judged at once, against the links
-  as they were made. If the newly single counted, one bad pair could undo nearly all the others.
-- **What if the number of players is odd?** One seahorse ends up alone and scores nothing. It would
-  rather have anybody than nobody, so it can still break up a pair.
-- **How does "everyone" link if their choices don't match?** They get a few tries, and then the
-  current pairs those who are left. Such a pair is judged and scored like any other.
-- **Who learns what from a dance?** The whole reef sees who danced, and one thing that each dancer
-  wants. Only the two dancers feel roughly how the other ranks them.
-- **Should `look` replay the game?** Taken as no. It doesn't show who danced with whom, or your own
-  choices, so a player who rejoins isn't told of those.
+None.
 
 ## Rules that must always hold
 1. Nobody is linked to more than one partner at a time.
@@ -18,12 +9,13 @@
    have.
 3. Rankings never change after the deal.
 4. I score if my pair lasts, and never otherwise.
-5. Nobody sees an invitation that wasn't returned, or my ranking before the game is over.
+5. Nobody else sees an invitation of mine that wasn't returned, or my ranking before the game is over.
 6. Nobody else can move for my seahorse.
 7. A player who goes silent or drops out can't stop my game from finishing.
 8. If I'm cut off and use my key within two minutes, I get my seat, ranking and choice back, unless the
    game has ended or been pushed out.
 9. Nobody can put off a turn's deadline by leaving and coming back.
+10. `look` never shows another player's choice.
 
 ## Other rules that a player would notice
 - A name is 1 to 16 ASCII letters or digits, and is unique at its reef. Capitals are ignored.
@@ -31,9 +23,16 @@
 - Anyone at a reef may start its game. Nobody can join a reef during a game, or watch it.
 - You may change your choice until the turn ends. Whoever hasn't chosen by then rests.
 - Everyone can see who has yet to choose, but resting looks the same as inviting.
+- During a game, `look` and `rejoin` list every dance so far, and then your latest accepted choice in
+  this turn, with its guests in the order that you typed them.
+- The whole reef sees who danced, and one thing that each dancer wants. Only the two dancers feel roughly
+  how the other ranks them.
 - The wish that a dance shows comes with its place among the dancer's three wishes.
 - The last morning ends early once two or fewer are loose. The current pairs the loose in the order
-  that they joined, with wild seahorses last.
+  that they joined, with wild seahorses last. Such a pair is judged and scored like any other.
+- No break-up causes another. Every pair is judged at once, against the links as they were made.
+- With an odd number of players, one seahorse ends up alone and scores nothing. It would rather have
+  anybody than nobody, so it can still break up a pair.
 - A player who drops out keeps their seat until the game ends, isn't waited for, and is linked and
   scored like anyone else. Outside a game, dropping out frees the name.
 - The server looks at its clock twice a second, so a turn or a deserted game can last that much longer.
