@@ -32,7 +32,8 @@ seahorses will play with you:
 | `link NAME` | Reaches for a tail, on the last morning. |
 | `rest` | Does nothing this turn. |
 | `rejoin REEF KEY` | Takes your seat back if you were cut off. You get the key when you join. |
-| `look`, `help`, `quit` | Shows your ranking and what you know of each seahorse, explains the game, or leaves. |
+| `look` | Shows your ranking, what you know of each seahorse, every dance so far, and what you've chosen in this turn. A rejoin shows the same. |
+| `help`, `quit` | Explains the game, or leaves. |
 
 1. **The deal.** Everyone has a color, a rhythm and a perch, and secretly wants one of each in a
    partner. Your first wish outweighs the other two, your second outweighs the third, and chance

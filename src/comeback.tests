@@ -132,6 +132,7 @@ fn World.apply(edit self, step: Step) {
       client = connect()
       told = ask(client, "rejoin lagoon {codec.hex(key_of(who))}")
       expect told.contains("You are p{who}: ") and ranking_in(told) == @rankings[who]
+      expect told.contains("\nYou have chosen: rest\n") == @model.people[who].has_chosen
       if @is_here(who) { disconnect(@clients[who]) }
       @clients[who] = client
       @model.people[who].presence = :here
@@ -153,6 +154,7 @@ fn World.expect_same_game(self) {
     if not @is_here(who) { continue }
     told = ask(client, "look")
     expect told.contains("{turns[@model.turn]} of 4 ~~~  ({seconds_left} second")
+    expect told.contains("\nYou have chosen: rest\n") == @model.people[who].has_chosen
     expect told.ends_with("\nWaiting for {awaited.join(", ")}.\n")
   }
 }

@@ -97,6 +97,13 @@ pub fn Game.is_waiting_for(self, seat: Seat) -> Bool {
   @turn is not :over and @links.is_loose(seat) and @choices[seat] is none
 }
 
+// What this seat has chosen in this turn. It's a secret from every other seat.
+pub fn Game.choice_of(self, seat: Seat) -> Choice? {
+  require seat < @players()
+
+  @choices[seat]
+}
+
 pub fn Game.times_reached(self, from: Seat, to: Seat) -> Int {
   @reaches.count(reach => reach == Reach { from, to })
 }

@@ -21,8 +21,9 @@ pub fn choices_look_alike(
   )
 }
 
-// Nobody's view changes when a choice is made, or when one is refused.
-pub fn a_choice_changes_no_view(
+// A choice changes nobody else's view, and shows the chooser nothing but that choice. One that's
+// refused changes no view.
+pub fn a_choice_changes_no_other_view(
   played: Game,
   seat: Seat,
   choice: Choice,
@@ -32,9 +33,13 @@ pub fn a_choice_changes_no_view(
 
   claim result
 
-  var after = copy played
-  after.choose(seat, choice) catch _ {}
-  proof_only(view.of(played, viewer) == view.of(after, viewer))
+  var after = copy played, expected = view.of(played, viewer)
+  {
+    after.choose(seat, choice)
+    if viewer == seat { expected.choice = choice }
+  } catch _ {}
+
+  proof_only(view.of(after, viewer) == expected)
 }
 
 // Once a morning is over, the game is just the same whichever invitations weren't returned, and

@@ -503,3 +503,25 @@ test "someone who keeps joining and leaving is announced 30 times, and nobody is
     expect send("ann", "look").starts_with("Gathered at lagoon: ann, cy.\n")
   })
 }
+
+test "look and rejoin show the dances so far, and your own latest choice" with scenarios {
+  with_server(() => {
+    keys = six.map(name => key_for(name, name))
+    _ = send("ann", "start\ninvite bo cy to sway")
+    _ = send("bo", "invite ann to flash")
+    for name in six[2..] { _ = send(name, "rest") }
+    last_prompt = "and a circle the perch.\n"
+    expect receive("ann").ends_with(last_prompt)
+
+    dance = "{last_prompt}Morning 1: ann (sway) dances with bo (flash).\n"
+    expect send("ann", "look").ends_with("{dance}Waiting for ann, bo, cy, di, ed, flo.\n")
+    expect send("ann", "rest\ninvite ed di to circle\nlink bo").contains("! That's for another")
+
+    waiting = "Waiting for bo, cy, di, ed, flo.\n"
+    caught_up = "{dance}You have chosen: invite ed di to circle\n{waiting}"
+    expect send("ann", "look").ends_with(caught_up)
+    close("ann")
+    expect send("ann", "rejoin lagoon {keys[0]}").ends_with(caught_up)
+    expect send("cy", "look").ends_with("{dance}{waiting}")
+  })
+}

@@ -252,7 +252,9 @@ pub fn Reef.leave(edit self, client: ClientId, departure: Departure) {
 pub fn Reef.look(edit self, client: ClientId) {
   seat = @seat_of(client)
   if @game is none { return @tell(seat, @gathering()) }
-  @tell(seat, "{@briefing(seat)}\n{@waiting_text()}")
+
+  recap = story.recap(view.of(@current_game(), seat), @names())
+  @tell(seat, ([@briefing(seat)] + recap + [@waiting_text()]).join("\n"))
 }
 
 fn Reef.gathering(self) -> Text {

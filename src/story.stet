@@ -2,7 +2,7 @@
 // and the rest know just what's in one player's View.
 import ./command { Name }
 import ./deal { Seat }
-import ./game { Foul, Game, Turn }
+import ./game { Choice, Foul, Game, Step, Turn }
 import ./harmony
 import ./links { Links }
 import ./seahorse { Look }
@@ -56,6 +56,28 @@ pub fn prompt(seen: View, names: [Name]) -> Text {
     + "A flash shows the color that you want, a sway the rhythm, and a circle the perch."
 }
 
+// A line for every dance so far, and one for what the player has chosen in this turn.
+pub fn recap(seen: View, names: [Name]) -> List<Text> {
+  var lines = List<Text>()
+  for morning in 1..=game.dance_mornings {
+    for line in dance_lines(seen.steps_on(morning), names) {
+      lines.push("Morning {morning}: {line}")
+    }
+  }
+
+  if seen.choice is some(choice) { lines.push("You have chosen: {choice_text(choice, names)}") }
+  lines
+}
+
+// The choice as it would be typed.
+fn choice_text(choice: Choice, names: [Name]) -> Text {
+  match choice {
+    :invite(guests, dance) => "invite {guests.map(guest => names[guest]).join(" ")} to {dance.name}"
+    :reach(other) => "link {names[other]}"
+    :rest => "rest"
+  }
+}
+
 // What the player saw happen in the turn that led from `before` to `after`.
 pub fn news(before: View, after: View, names: [Name]) -> Text {
   lines = if before.turn is :morning(morning) {
@@ -68,9 +90,21 @@ pub fn news(before: View, after: View, names: [Name]) -> Text {
 }
 
 fn dance_news(seen: View, morning: Int, names: [Name]) -> List<Text> {
-  steps = seen.steps.filter(step => step.morning == morning)
+  steps = seen.steps_on(morning)
   if steps.is_empty() { return ["No invitation is returned, and nobody dances."] }
 
+  var lines = dance_lines(steps, names)
+  for step in steps {
+    if step.partner != seen.seat { continue }
+    glow = seen.other(step.dancer).glow else panic("a partner's glow is felt")
+    lines.push("Only you notice that {names[step.dancer]} {glow_text(glow)}.")
+  }
+
+  lines
+}
+
+// `steps` are those of one morning.
+fn dance_lines(steps: [Step], names: [Name]) -> List<Text> {
   var lines = List<Text>()
   for step in steps {
     if step.dancer > step.partner { continue }
@@ -79,12 +113,6 @@ fn dance_news(seen: View, morning: Int, names: [Name]) -> List<Text> {
       "{names[step.dancer]} ({step.dance.name}) dances with "
         + "{names[step.partner]} ({answer.dance.name})."
     )
-  }
-
-  for step in steps {
-    if step.partner != seen.seat { continue }
-    glow = seen.other(step.dancer).glow else panic("a partner's glow is felt")
-    lines.push("Only you notice that {names[step.dancer]} {glow_text(glow)}.")
   }
 
   lines

@@ -131,3 +131,34 @@ test "nothing that's known of a seahorse hides anything else in its row" {
     }
   }
 }
+
+test "a recap has each morning's dances as the news told them, and then this turn's choice" {
+  var played = first_morning()
+  expect recap(view.of(played, 0), names) == []
+
+  played.choose(4, :invite([2, 0], :sway))
+  played.choose(2, :invite([4, 1], :circle))
+  played.choose(0, :invite([4], :flash))
+  expect recap(view.of(played, 4), names) == ["You have chosen: invite cy ann to sway"]
+  first_news = play_turn(edit played)[5]
+  played.end_turn()
+  played.choose(0, :invite([4], :circle))
+  played.choose(4, :invite([0], :flash))
+  played.end_turn()
+
+  dances: List<Text> = [
+    "Morning 1: ann (flash) dances with ed (sway).",
+    "Morning 1: cy (circle) dances with ed (sway).",
+    "Morning 3: ann (circle) dances with ed (flash).",
+  ]
+  expect first_news.lines().map(line => "Morning 1: {line}") == dances[..2]
+
+  played.choose(0, :reach(1))
+  played.choose(2, :rest)
+  expect recap(view.of(played, 0), names) == dances + ["You have chosen: link bo"]
+  expect recap(view.of(played, 1), names) == dances
+  expect recap(view.of(played, 2), names) == dances + ["You have chosen: rest"]
+
+  played.end_turn()
+  for seat in 0..6 { expect recap(view.of(played, seat), names) == dances }
+}

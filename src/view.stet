@@ -3,7 +3,7 @@
 part view_proofs
 
 import ./deal { Deal, Seat }
-import ./game { Game, Step, Turn }
+import ./game { Choice, Game, Step, Turn }
 import ./seahorse { Look, Taste, Trait }
 
 // What a dancer feels of where its partner ranks it.
@@ -24,12 +24,13 @@ pub data Other {
   has_ignored_viewer: Bool,  // The viewer has reached for it, and they didn't link.
 }
 
-// `others` is in the order of the viewer's ranking.
+// `others` is in the order of the viewer's ranking, and `choice` is the viewer's own in this turn.
 pub data View {
   seat: Seat,
   look: Look,
   wishes: List<Wish>,
   partner: Seat?,
+  choice: Choice?,
   others: List<Other>,
   turn: Turn,
   steps: List<Step>,
@@ -46,6 +47,7 @@ pub fn of(played: Game, seat: Seat) -> View {
     look: played.deal.looks[seat],
     wishes: wishes_for(played.deal.tastes[seat], Trait.all),
     partner: played.links.partners[seat],
+    choice: played.choice_of(seat),
     others: played.deal.rankings[seat].map(other => see_other(played, seat, other)),
     turn: played.turn,
     steps: played.steps,
@@ -91,4 +93,8 @@ pub fn View.other(self, seat: Seat) -> read Other {
 
 pub fn View.partner_of(self, seat: Seat) -> Seat? {
   if seat == @seat { @partner } else { @other(seat).partner }
+}
+
+pub fn View.steps_on(self, morning: Int) -> List<Step> {
+  @steps.filter(step => step.morning == morning)
 }

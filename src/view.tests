@@ -18,18 +18,19 @@ test "everyone sees the wish that a dance shows, and only the partner feels the 
   expect of(played, 5).other(4).wishes == []
 }
 
-test "an invitation that isn't returned changes nobody's view" {
+test "an invitation that isn't returned changes nobody else's view" {
   guest = each(2..6)
   var shy = first_morning()
   shy.choose(0, :invite([1], :flash))
   shy.choose(1, :invite([0], :sway))
   var bold = copy shy
   bold.choose(0, :invite([1, guest], :flash))
-  for _ in 0..2 {
-    for seat in 0..6 { expect of(shy, seat) == of(bold, seat) }
-    shy.end_turn()
-    bold.end_turn()
-  }
+  expect of(bold, 0) == View { ..of(shy, 0), choice: :invite([1, guest], :flash) }
+  for seat in 1..6 { expect of(shy, seat) == of(bold, seat) }
+
+  shy.end_turn()
+  bold.end_turn()
+  for seat in 0..6 { expect of(shy, seat) == of(bold, seat) }
 }
 
 test "the ranking and taste of one who hasn't danced change nobody else's view" {

@@ -2,7 +2,7 @@
 part of view
 
 // Two games that agree on just these look the same to the viewer. They may differ in the others'
-// tastes and rankings, in all that's been chosen this turn, and in reaches between other seahorses.
+// tastes and rankings, in all that the others have chosen this turn, and in reaches between them.
 pub proof fn shows_no_secret(a: Game, b: Game, viewer: Seat) {
   require viewer < a.players(), look_alike(a, b, viewer)
 
@@ -25,6 +25,9 @@ pub spec fn look_alike(a: Game, b: Game, viewer: Seat) -> Bool {
     // The viewer's own secrets.
     and a.deal.rankings.get(viewer) == b.deal.rankings.get(viewer)
     and a.deal.tastes.get(viewer) == b.deal.tastes.get(viewer)
+    and viewer < a.players()
+    and viewer < b.players()
+    and a.choice_of(viewer) == b.choice_of(viewer)
     // What the dances have shown.
     and (every step in a.steps { shows_the_same(a.deal, b.deal, step, viewer) })
     // The reaches that the viewer has felt or made.

@@ -21,6 +21,6 @@ pub const help = """
     invite NAME... to DANCE  flash shows the color you want, sway the rhythm, circle the perch
     link NAME                reach for a tail, on the last morning
     rest                     do nothing this turn
-    look                     see your ranking, and what you know of each seahorse
+    look                     see your ranking, what you know, the dances so far and your choice
     quit                     swim away
   """
