@@ -72,6 +72,8 @@ pub type Reef {
       reef.has_someone_here() and not reef.is_waiting_for_someone()
     }
   }
+  // Only leaving begins a deserted game's wait.
+  claim every method except [leave] { @last_left == old @last_left }
   // Nobody is ever kept waiting for people who have left.
   claim every pub method {
     if not (old self).is_stalled() { not @is_stalled() }
@@ -90,9 +92,22 @@ spec fn carries_on(was: Game, now: Game) -> Bool {
     and was.steps.is_prefix_of(now.steps)
 }
 
+// Unless the turn has ended, the game is just as it was, with everyone's choices.
+spec fn keeps_choices(before: Game?, after: Game?) -> Bool {
+  if before is some(was) and after is some(now) and now.turn == was.turn {
+    now == was
+  } else {
+    true
+  }
+}
+
 spec fn keeps_seats(before: [Member], after: [Member]) -> Bool {
   after.size == before.size
     and every seat, was in before { after[seat].name == was.name and after[seat].key == was.key }
+}
+
+spec fn only_here(members: [Member]) -> [Member] {
+  members.filter(member => member.presence is :here(_))
 }
 
 spec fn Reef.is_held_by(self, seat: Seat, holder: Presence) -> Bool {
@@ -141,6 +156,12 @@ pub fn Reef.is_deserted(self) -> Bool {
 
 // Nobody is here, and there's nobody to keep the reef for.
 pub fn Reef.is_abandoned(self) -> Bool {
+  // A player who was cut off is waited for until the reef has been deserted for two minutes.
+  claim result
+    == (not @has_someone_here()
+      and (every member in @members { member.presence is :away(:quit) | :wild }
+        or any Clock.monotonic() returned now { now >= @last_left + 2m }))
+
   if not @is_deserted() { return false }
 
   not @members.any(member => member.presence is :away(:cut_off))
@@ -209,10 +230,25 @@ pub fn Reef.client_in(self, seat: Seat) -> ClientId? {
 
 // Gives the seat that has this key to `client`, in place of any client that had it.
 pub fn Reef.rejoin(edit self, client: ClientId, key: Str) {
-  claim any seat in 0..@members.size { @is_key_to(seat, key) and @is_held_by(seat, :here(client)) }
-  claim @members.size == (old @members).size and every seat, was in old @members {
-    @is_held_by(seat, was.presence) or (@is_key_to(seat, key) and @is_held_by(seat, :here(client)))
+  // No other seat changes, unless the game ends, which gives up the seats of all who aren't here.
+  claim if @game is not none or (old @game) is none {
+    any seat in 0..(old @members).size {
+      (old self).is_key_to(seat, key)
+        and @members == (old @members).with_item_at(seat, Member {
+          ..(old @members)[seat],
+          presence: :here(client),
+        })
+    }
   }
+
+  // Even then, the client keeps this seat, and nobody gets another.
+  claim any member in @members { member.key == key and member.presence == :here(client) }
+  claim every member in @members {
+    (old @members).has(member) or (member.key == key and member.presence == :here(client))
+  }
+
+  claim not @is_stalled()
+  claim keeps_choices(old @game, @game)
 
   seat = @seat_with_key(key) else panic("the key was checked")
   @members[seat].presence = :here(client)
@@ -235,6 +271,13 @@ pub fn Reef.leave(edit self, client: ClientId, departure: Departure) {
           presence: :away(departure),
         })
     }
+  }
+
+  claim keeps_choices(old @game, @game)
+
+  // If that deserts a game, the game is left just as it was, and its wait begins now.
+  claim if @game is not none and not @has_someone_here() {
+    @game == old @game and any Clock.monotonic() returned now { @last_left == now }
   }
 
   seat = @seat_of(client)
@@ -396,20 +439,34 @@ pub fn Reef.call_time(edit self) {
   @end_turns_that_are_ready()
 }
 
-// More than one turn may end, as when every person is linked and only wild seahorses are loose.
 // While the reef is deserted, only the clock ends a turn.
+fn Reef.is_turn_ready(self) -> Bool {
+  claim result == @is_stalled()
+
+  @game is not none and not @is_deserted() and @awaited().is_empty()
+}
+
+// More than one turn may end, as when every person is linked and only wild seahorses are loose.
 fn Reef.end_turns_that_are_ready(edit self) {
   claim not @is_stalled()
+  claim keeps_choices(old @game, @game)
+  claim @members == old @members or @members == only_here(old @members)
+  claim if (old @game) is none or not (old self).has_someone_here() {
+    @game == old @game and @members == old @members
+  }
+
   claim if (old @game) is some(was) and @game is some(now) and now.turn == was.turn {
     @turn_ends == old @turn_ends
   }
 
-  while @game is not none and not @is_deserted() and @awaited().is_empty() {
+  while @is_turn_ready() {
+    invariant @members == old @members or (@game is none and @members == only_here(old @members))
     invariant if @game is some(now) {
       (old @game) is some(was)
         and carries_on(was, now)
         and @members == old @members
-        and (turns_left(now.turn) < turns_left(was.turn) or @turn_ends == old @turn_ends)
+        and (turns_left(now.turn) < turns_left(was.turn)
+          or (now == was and @turn_ends == old @turn_ends))
     }
 
     @end_turn()

@@ -175,9 +175,11 @@ fn Sea.check_is_outside(self, client: ClientId) {
 
 // Every change to a reef goes through here, so that its letters are delivered in order.
 fn Sea.change_reef<E>(edit self, edit tx: Tx, name: Name, change: fn(edit Reef) fails E) {
-  // A reef, and its game, are only dropped once they're abandoned, or to make room.
+  // A reef, and its game, are only dropped if nobody is at it, and it's abandoned or room is
+  // needed.
   claim if succeeds and not @reefs.has(name) {
-    Reef.is_abandoned returned true or Sea.keep_deserted returned _
+    Reef.is_deserted returned true
+      and (Reef.is_abandoned returned true or Sea.keep_deserted returned _)
   }
 
   edit reef = @reefs.at_to_edit(name)
@@ -197,14 +199,14 @@ fn Sea.change_reef<E>(edit self, edit tx: Tx, name: Name, change: fn(edit Reef) 
 // A reef that was already deserted keeps its place in the queue.
 fn Sea.keep_deserted(edit self, name: Name) {
   @deserted.push_back(name)
-  if @deserted.size() > max_deserted_games {
-    @drop_reef(@deserted.first() else panic("the queue is full"))
-  }
+  if @deserted.size() <= max_deserted_games { return }
+
+  longest = @deserted.first() else panic("the queue is full")
+  if not @reefs.at(longest).is_deserted() { panic("only deserted reefs are in the queue") }
+  @drop_reef(longest)
 }
 
 fn Sea.drop_reef(edit self, name: Name) {
-  require @reefs.at(name).is_deserted()
-
   @reefs.remove(name)
   @deserted.remove(name)
 }
