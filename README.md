@@ -74,8 +74,7 @@ game's state and what each player may know of it. The words that players are sen
 
 **Rankings**
 - Proved: Each ranking holds every other seahorse exactly once. During a game, no ranking changes and
-  each seat keeps its name and its key. A reef doesn't put a game away until it's over, and a change to
-  a reef only drops it if everyone has left.
+  each seat keeps its name and its key. A reef doesn't put a game away until it's over.
 - Checked on every deal: The server deals again until its search finds a way for all pairs to last.
   It's proved that no pair would break in what the search finds. That it pairs everyone but an odd one
   out is only tested.
@@ -86,11 +85,12 @@ game's state and what each player may know of it. The words that players are sen
   and earlier mornings are kept. The game refuses a choice exactly when the rules forbid it.
 
 **Secrets**
-- Proved: A player's view of a game depends only on what the whole reef sees, their own taste and
-  ranking, the wishes that dances have shown, the glows that they felt, and the reaches that they made
+- Proved: A player's view of a game depends only on what the whole reef sees, their own taste, ranking
+  and choice, the wishes that dances have shown, the glows that they felt, and the reaches that they made
   or felt. The ending, which shows every ranking, is only written once the game is over.
-- Proved: A choice changes no view until its turn ends, and who has yet to choose doesn't depend on what
-  was chosen. A morning leaves the game just the same whichever invitations weren't returned.
+- Proved: A choice changes nobody else's view until its turn ends, and who has yet to choose doesn't
+  depend on what was chosen. A morning leaves the game just the same whichever invitations weren't
+  returned.
 - Only tested: that each player is sent their own view and nothing more, and that a wild seahorse acts
   on its own. src/secrecy.tests plays random games twice, with other people's rankings, tastes, keys
   and unreturned choices changed, and one player has to be sent the same bytes in both. It only
@@ -102,19 +102,33 @@ game's state and what each player may know of it. The words that players are sen
 **Who may move**
 - Proved: A move is only made for the seat that the sender's connection holds, or for a wild seahorse.
   During a game, a seat only changes hands when its whole key is given or its player leaves.
-  Disconnecting a client gives up no other client's seat. A command has no effect if the message that
-  closes its connection is already waiting to be sent.
+  A disconnection or a `quit` gives up no other client's seat. A command has no effect if the message
+  that closes its connection is already waiting to be sent.
 - Only tested: reading a line as a command, that each key is different and is shown only to its owner,
   and that a wrong key or a takeover closes the connection.
+
+**Coming and going**
+- Proved: A key gives back its seat. Leaving and rejoining change no choice and no deadline, unless the
+  turn ends, and only the clock ends a turn while nobody is there.
+- Proved: A change to a reef only drops that reef if nobody is there. The reef counts as abandoned just
+  when nobody is there, and either nobody last left by being cut off or the last one left two minutes ago.
+- Checked each time: A game that's pushed out has nobody at it.
+- Only tested: that a game is kept until it's abandoned or pushed out, that it vanishes then, and which 100
+  are kept. src/comeback.tests compares random comings and goings with a model.
+- Proved: A reef's limit on notices never passes 31 in 60 seconds. It only holds one back if the last 30
+  came within that time, and doesn't count it.
+- Only tested: that every coming and going goes through that limit, and that a pest's other commands send
+  a waiting player nothing (src/flood.tests).
 
 **Finishing**
 - Proved: Whatever was or wasn't chosen, playing a turn never panics and moves the game on, so it's over
   within seven turns. No player can put off a turn's deadline, or end a turn while someone who is
-  connected has yet to choose. A turn is never kept open for people who have left, and it ends when the
-  reef finds that its time is up.
+  connected has yet to choose. While anyone is there, a turn is never kept open for people who have left.
+  It ends when the reef finds that its time is up.
 - Only tested: that each reef is asked whether its time is up, that a lost connection is noticed, and
   that wild seahorses' moves and the words for a turn never panic.
 
 Players who act at the same time are tested on a simulated network. test/play.py plays 40 games at
 once against the built server, and checks every score by itself. test/crowd.py checks that a server
-with little memory turns a crowd away, and that a game under way still finishes.
+with little memory turns a crowd away, and that a game under way still finishes, even while the 100
+largest deserted games are kept.
