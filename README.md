@@ -115,8 +115,8 @@ game's state and what each player may know of it. The words that players are sen
 - Checked each time: A game that's pushed out has nobody at it.
 - Only tested: that a game is kept until it's abandoned or pushed out, that it vanishes then, and which 100
   are kept. src/comeback.tests compares random comings and goings with a model.
-- Proved: A reef's limit on notices never passes 31 in 60 seconds. It only holds one back if the last 30
-  came within that time, and doesn't count it.
+- Proved: A reef's limit on notices lets at most 30 through in any 60 seconds. It only holds one back if the
+  last 30 came within that time, and then doesn't count it.
 - Only tested: that every coming and going goes through that limit, and that a pest's other commands send
   a waiting player nothing (src/flood.tests).
 
