@@ -1,12 +1,23 @@
 // Ann sits at a reef while others do all that they can to be noticed. She has to be sent just the
 // lines that a plain model of the limit allows, and they have to get their own answers in full.
 import clock { FakeRandom }
-import tasks
 import ./clients { ask, connect, disconnect, receive }
 import ./reef { ClientId }
 import ./sea { Shared }
 
-with Shared = sea.new(24h), Random = FakeRandom { seed: 1 }
+// The simulated clock gains a millisecond in a long run of work, which would decide whether a
+// notice is over 60 seconds old. This one only moves when a test moves it.
+shared type StillClock { began: MonotonicTime, seconds: Int = 0 }
+
+StillClock is Clock {
+  fn now(self) -> Moment { Moment.epoch() + 1s * @seconds }
+  fn monotonic(self) -> MonotonicTime { @began + 1s * @seconds }
+  fn monotonic_micros(self) -> Int { @seconds * 1_000_000 }
+}
+
+with Shared = sea.new(24h),
+  Clock = StillClock { began: Clock.monotonic() },
+  Random = FakeRandom { seed: 1 }
 
 type Who = Int where 0 <= it < 2
 type Times = Int where 1 <= it <= 20
@@ -23,7 +34,6 @@ data World {
   ann: ClientId,
   pests: List<Pest> = [Pest { name: "bo" }, Pest { name: "cy" }],
   has_started: Bool = false,
-  now: Int = 0,
   announced: List<Int> = [],
 }
 
@@ -34,9 +44,9 @@ fn World.new() -> World {
 }
 
 fn World.expect_notice(edit self, notice: Str) {
-  is_allowed = @announced.count(at => @now - at <= 60) < 30
+  is_allowed = @announced.count(at => Clock.seconds - at <= 60) < 30
   expect receive(@ann) == if is_allowed { "{notice}\n" } else { "" }
-  if is_allowed { @announced.push(@now) }
+  if is_allowed { @announced.push(Clock.seconds) }
 }
 
 fn World.gathered(self) -> Int { 1 + @pests.count(pest => pest.client is not none) }
@@ -95,7 +105,7 @@ fn World.apply(edit self, step: Step) {
       for _ in 0..times { @pester(who, act) }
     }
     :pester_elsewhere => {
-      _ = ask(connect(), "join host{@now} cove")
+      _ = ask(connect(), "join host cove")
       for _ in 0..20 {
         client = connect()
         _ = ask(client, "join pest cove")
@@ -108,10 +118,7 @@ fn World.apply(edit self, step: Step) {
       expect ask(@ann, "start 6").contains("Morning 1 of 4")
       @has_started = true
     }
-    :wait(seconds) => {
-      _ = tasks.sleep(1s * seconds)
-      @now += seconds
-    }
+    :wait(seconds) => Clock.seconds += seconds
   }
 
   expect receive(@ann) == ""
@@ -148,4 +155,13 @@ test "a pest that never stops is announced again as each notice becomes a minute
   }
 
   expect world.announced.size == 4 * 30
+}
+
+test "a notice still counts when it's just 60 seconds old, however busy other reefs have been" {
+  var world = World()
+  world.apply(:pester(0, :drop, 15))
+  for _ in 0..40 { world.apply(:pester_elsewhere) }
+  world.apply(:wait(60))
+  world.apply(:pester(0, :drop, 1))
+  expect world.announced.size == 30
 }
