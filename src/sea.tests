@@ -142,8 +142,7 @@ test "a client whose seat was taken over can't take it back as its connection cl
 type Solo = Int where 0 <= it < 12
 type Visit = rejoin(Solo) | drop(Solo) | quit(Solo) | pass_turn
 
-test "the games that are kept are the 100 that were deserted last" (visits: List<Visit>)
-    with Random = FakeRandom { seed: 1 } {
+fn expect_last_100_kept(visits: [Visit]) {
   var sea = Sea { turn_time: 10s }, tx = Tx.for_test(), keys = List<Text>()
   var present = Map<Int, ClientId>(), kept = List<Int>(), turns_passed = 0
   for at in 0..106 {
@@ -186,4 +185,13 @@ test "the games that are kept are the 100 that were deserted last" (visits: List
 
     expect Set.of(sea.reefs.keys()) == Set.of((kept + present.keys()).map(at => Name("reef{at}")))
   }
+}
+
+test "the games that are kept are the 100 that were deserted last" (visits: List<Visit>)
+    with Random = FakeRandom { seed: 1 } {
+  expect_last_100_kept(visits)
+}
+
+test "a rejoin gives up a game's place among the deserted, and a turn's end doesn't change it" {
+  expect_last_100_kept([:rejoin(6), :drop(0), :drop(1), :pass_turn, :drop(6), :drop(2), :rejoin(6)])
 }
