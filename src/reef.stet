@@ -8,6 +8,7 @@ import ./game { Choice, Game, turns_left }
 import ./harmony
 import ./links { keeps_links }
 import ./notices { Notices }
+import ./stage { Stage }
 import ./story
 import ./view
 import ./wild
@@ -30,7 +31,7 @@ pub type Reef {
   name: Name,
   turn_time: Duration,
   members: List<Member> = [],
-  game: Game? = none,
+  stage: Stage = :gathering,
   turn_ends: MonotonicTime = MonotonicTime.distant_past(),  // only used during a game
   last_left: MonotonicTime = MonotonicTime.distant_past(),  // only used while it's deserted
   notices: Notices = Notices(),
@@ -38,22 +39,24 @@ pub type Reef {
 }
   // Nothing that happens at a reef deals a game in progress again, or takes back any of its play.
   claim every method {
-    if (old @game) is some(was) and @game is some(now) { carries_on(was, now) }
+    if (old @stage) is :playing(was) and @stage is :playing(now) { carries_on(was, now) }
   }
   // A game is only put away once it's over, so it can't be dropped and then dealt again.
   claim every method {
-    if (old @game) is some(was) and @game is none {
+    if (old @stage) is :playing(was) and @stage is :gathering {
       any story.ending(ended, _) returned _ { ended.turn is :over and ended.deal == was.deal }
     }
   }
   // Each seat keeps its name and its key for the whole game, so a ranking always means the same
   // seahorses.
   claim every method {
-    if (old @game) is not none and @game is not none { keeps_seats(old @members, @members) }
+    if (old @stage) is not :gathering and @stage is not :gathering {
+      keeps_seats(old @members, @members)
+    }
   }
   // In a game, a seat only changes hands when its key is used or its player leaves.
   claim every method except [rejoin, leave] {
-    if (old @game) is not none and @game is not none { @members == old @members }
+    if (old @stage) is not :gathering and @stage is not :gathering { @members == old @members }
   }
   // Nothing but a person's own move is ever chosen for them.
   claim every method except [play, choose] {
@@ -61,7 +64,7 @@ pub type Reef {
   }
   // Nobody can put off the end of a turn.
   claim every pub method {
-    if (old @game) is some(was) and @game is some(now) and now.turn == was.turn {
+    if (old @stage) is :playing(was) and @stage is :playing(now) and now.turn == was.turn {
       @turn_ends == old @turn_ends
     }
   }
@@ -78,10 +81,10 @@ pub type Reef {
   claim every pub method {
     if not (old self).is_stalled() { not @is_stalled() }
   }
-  claim if @game is some(played) { played.turn is not :over }
-  claim if @game is some(played) { played.deal.rankings.size == @members.size }
+  claim if @stage is :playing(played) { played.turn is not :over }
+  claim if @stage is :playing(played) { played.deal.rankings.size == @members.size }
   // Without a harmony to name, telling the ending would panic, and the game could never finish.
-  claim if @game is some(played) { harmony.find(played.deal.rankings) is not none }
+  claim if @stage is :playing(played) { harmony.find(played.deal.rankings) is not none }
   claim @members.all_distinct(member => member.name)
   claim every member in @members { (member.presence is :wild) == (member.key is none) }
 
@@ -93,8 +96,8 @@ spec fn carries_on(was: Game, now: Game) -> Bool {
 }
 
 // Unless the turn has ended, the game is just as it was, with everyone's choices.
-spec fn keeps_choices(before: Game?, after: Game?) -> Bool {
-  if before is some(was) and after is some(now) and now.turn == was.turn {
+spec fn keeps_choices(before: Stage, after: Stage) -> Bool {
+  if before is :playing(was) and after is :playing(now) and now.turn == was.turn {
     now == was
   } else {
     true
@@ -115,7 +118,7 @@ spec fn Reef.is_held_by(self, seat: Seat, holder: Presence) -> Bool {
 }
 
 spec fn Reef.is_waiting_for_someone(self) -> Bool {
-  @game is some(played)
+  @stage is :playing(played)
     and any seat, member in @members { member.presence is :here(_) and played.is_waiting_for(seat) }
 }
 
@@ -125,7 +128,7 @@ spec fn Reef.has_someone_here(self) -> Bool {
 
 // Someone is here, but the turn is still open though none of them has anything to choose.
 spec fn Reef.is_stalled(self) -> Bool {
-  @game is not none and @has_someone_here() and not @is_waiting_for_someone()
+  @stage is not :gathering and @has_someone_here() and not @is_waiting_for_someone()
 }
 
 // `choice` is `move`, with each name replaced by the seat that has it.
@@ -198,7 +201,7 @@ fn Reef.announce(edit self, mover: ClientId, text: Str) {
 
 pub fn Reef.join(edit self, client: ClientId, name: Name, key: Str) {
   elsewhere = "Pick another reef: join {name} REEF"
-  if @game is not none { fail refusal("A game is under way at {@name}. {elsewhere}") }
+  if @stage is not :gathering { fail refusal("A game is under way at {@name}. {elsewhere}") }
   if @members.size >= max_players { fail refusal("{@name} is full. {elsewhere}") }
   if @names().has(name) { fail refusal("That name is taken at {@name}.") }
 
@@ -231,7 +234,7 @@ pub fn Reef.client_in(self, seat: Seat) -> ClientId? {
 // Gives the seat that has this key to `client`, in place of any client that had it.
 pub fn Reef.rejoin(edit self, client: ClientId, key: Str) {
   // No other seat changes, unless the game ends, which gives up the seats of all who aren't here.
-  claim if @game is not none or (old @game) is none {
+  claim if @stage is not :gathering or (old @stage) is :gathering {
     any seat in 0..(old @members).size {
       (old self).is_key_to(seat, key)
         and @members == (old @members).with_item_at(seat, Member {
@@ -248,7 +251,7 @@ pub fn Reef.rejoin(edit self, client: ClientId, key: Str) {
   }
 
   claim not @is_stalled()
-  claim keeps_choices(old @game, @game)
+  claim keeps_choices(old @stage, @stage)
 
   seat = @seat_with_key(key) else panic("the key was checked")
   @members[seat].presence = :here(client)
@@ -263,7 +266,7 @@ pub fn Reef.rejoin(edit self, client: ClientId, key: Str) {
 
 pub fn Reef.leave(edit self, client: ClientId, departure: Departure) {
   // The client gives up its own seat, and nobody else's.
-  claim if @game is not none {
+  claim if @stage is not :gathering {
     any seat in 0..(old @members).size {
       (old self).is_held_by(seat, :here(client))
         and @members == (old @members).with_item_at(seat, Member {
@@ -273,15 +276,15 @@ pub fn Reef.leave(edit self, client: ClientId, departure: Departure) {
     }
   }
 
-  claim keeps_choices(old @game, @game)
+  claim keeps_choices(old @stage, @stage)
 
   // If that deserts a game, the game is left just as it was, and its wait begins now.
-  claim if @game is not none and not @has_someone_here() {
-    @game == old @game and any Clock.monotonic() returned now { @last_left == now }
+  claim if @stage is not :gathering and not @has_someone_here() {
+    @stage == old @stage and any Clock.monotonic() returned now { @last_left == now }
   }
 
   seat = @seat_of(client)
-  if @game is none {
+  if @stage is :gathering {
     member = @members.remove(seat)
     return @announce(client, "{member.name} swims off. That leaves {@members.size}.")
   }
@@ -294,7 +297,7 @@ pub fn Reef.leave(edit self, client: ClientId, departure: Departure) {
 
 pub fn Reef.look(edit self, client: ClientId) {
   seat = @seat_of(client)
-  if @game is none { return @tell(seat, @gathering()) }
+  if @stage is :gathering { return @tell(seat, @gathering()) }
 
   recap = story.recap(view.of(@current_game(), seat), @names())
   @tell(seat, ([@briefing(seat)] + recap + [@waiting_text()]).join("\n"))
@@ -310,7 +313,10 @@ fn Reef.gathering(self) -> Text {
   "Gathered at {@name}: {@names().join(", ")}.\n{next}"
 }
 
-fn Reef.current_game(self) -> read Game { @game else panic("a game is under way") }
+fn Reef.current_game(self) -> read Game {
+  :playing(played) = @stage else panic("a game is under way")
+  played
+}
 
 fn Reef.briefing(self, seat: Seat) -> Text {
   seen = view.of(@current_game(), seat)
@@ -326,9 +332,7 @@ fn Reef.awaited(self) -> List<Name> {
 
   var names = List<Name>()
   for seat, member in @members {
-    if member.presence is :here(_) and @current_game().is_waiting_for(seat) {
-      names.push(member.name)
-    }
+    if member.presence is :here(_) and @stage.is_waiting_for(seat) { names.push(member.name) }
   }
 
   names
@@ -341,7 +345,7 @@ fn Reef.waiting_text(self) -> Text {
 
 // Deals a game. If `wanted` is more than have gathered, wild seahorses make up the number.
 pub fn Reef.start(edit self, client: ClientId, wanted: PlayerCount?) {
-  if @game is not none { fail refusal("The game has already begun.") }
+  if @stage is not :gathering { fail refusal("The game has already begun.") }
   players = (wanted else PlayerCount.of(@members.size)) else fail refusal(@gathering())
   if players < @members.size { fail refusal("{@members.size} have gathered. Type: start") }
 
@@ -351,7 +355,7 @@ pub fn Reef.start(edit self, client: ClientId, wanted: PlayerCount?) {
   @members.append(wild_names.map(name => Member { name, presence: :wild }))
   if wild_names.size > 0 { @tell_everyone("From the wild: {wild_names.join(", ")}.") }
 
-  @game = Game(harmony.fair_deal(players))
+  @stage = :playing(Game(harmony.fair_deal(players)))
   @begin_turn()
 }
 
@@ -366,7 +370,7 @@ pub fn Reef.play(edit self, client: ClientId, move: Move) {
     any Reef.choose(_, seat, _) returned _ { (old self).is_held_by(seat, :here(client)) }
   }
 
-  if @game is none { fail refusal("The game hasn't begun. Type: start") }
+  if @stage is :gathering { fail refusal("The game hasn't begun. Type: start") }
 
   seat = @seat_of(client)
   choice: Choice = match move {
@@ -391,15 +395,15 @@ fn Reef.choose(edit self, seat: Seat, take choice: Choice) {
   claim before Game.choose(_, chooser, chosen) { chooser == seat and chosen == old choice }
   claim if succeeds { Game.choose returned _ }
 
-  edit played = @game else panic("a game is under way")
+  :playing(played) = edit @stage else panic("a game is under way")
   played.choose(seat, choice)
 }
 
 fn Reef.begin_turn(edit self) {
   // Each turn gets its full time.
   claim any Clock.monotonic() returned now { @turn_ends == now + @turn_time }
-  claim if (old @game) is some(was) {
-    @game is some(now) and now.turn == was.turn and every seat, member in @members {
+  claim if (old @stage) is :playing(was) {
+    @stage is :playing(now) and now.turn == was.turn and every seat, member in @members {
       member.presence is :wild or now.is_waiting_for(seat) == was.is_waiting_for(seat)
     }
   }
@@ -408,7 +412,7 @@ fn Reef.begin_turn(edit self) {
   for seat in 0..@members.size {
     if @members[seat].presence is not :wild {
       @tell(seat, @briefing(seat))
-    } else if @current_game().is_waiting_for(seat) {
+    } else if @stage.is_waiting_for(seat) {
       var rng = chance.new_generator()
       choice = wild.choose(view.of(@current_game(), seat), edit rng)
       @choose(seat, choice) catch _ { panic("a wild seahorse's choice is legal") }
@@ -417,10 +421,11 @@ fn Reef.begin_turn(edit self) {
 }
 
 pub fn Reef.is_out_of_time(self) -> Bool {
-  claim result == (@game is not none and any Clock.monotonic() returned now { now >= @turn_ends })
-  claim if succeeds and @game is not none { Clock.monotonic returned _ }
+  claim result
+    == (@stage is not :gathering and any Clock.monotonic() returned now { now >= @turn_ends })
+  claim if succeeds and @stage is not :gathering { Clock.monotonic returned _ }
 
-  @game is not none and Clock.monotonic() >= @turn_ends
+  @stage is not :gathering and Clock.monotonic() >= @turn_ends
 }
 
 // Ends the turn if its time has run out.
@@ -428,7 +433,7 @@ pub fn Reef.call_time(edit self) {
   claim if succeeds { Reef.is_out_of_time returned _ }
 
   // Whoever is silent, the game then moves on.
-  claim if (old @game) is some(was) and @game is some(now) {
+  claim if (old @stage) is :playing(was) and @stage is :playing(now) {
     (turns_left(now.turn) < turns_left(was.turn)) == (Reef.is_out_of_time returned true)
   }
 
@@ -443,26 +448,27 @@ pub fn Reef.call_time(edit self) {
 fn Reef.is_turn_ready(self) -> Bool {
   claim result == @is_stalled()
 
-  @game is not none and not @is_deserted() and @awaited().is_empty()
+  @stage is not :gathering and not @is_deserted() and @awaited().is_empty()
 }
 
 // More than one turn may end, as when every person is linked and only wild seahorses are loose.
 fn Reef.end_turns_that_are_ready(edit self) {
   claim not @is_stalled()
-  claim keeps_choices(old @game, @game)
+  claim keeps_choices(old @stage, @stage)
   claim @members == old @members or @members == only_here(old @members)
-  claim if (old @game) is none or not (old self).has_someone_here() {
-    @game == old @game and @members == old @members
+  claim if (old @stage) is :gathering or not (old self).has_someone_here() {
+    @stage == old @stage and @members == old @members
   }
 
-  claim if (old @game) is some(was) and @game is some(now) and now.turn == was.turn {
+  claim if (old @stage) is :playing(was) and @stage is :playing(now) and now.turn == was.turn {
     @turn_ends == old @turn_ends
   }
 
   while @is_turn_ready() {
-    invariant @members == old @members or (@game is none and @members == only_here(old @members))
-    invariant if @game is some(now) {
-      (old @game) is some(was)
+    invariant @members == old @members
+      or (@stage is :gathering and @members == only_here(old @members))
+    invariant if @stage is :playing(now) {
+      (old @stage) is :playing(was)
         and carries_on(was, now)
         and @members == old @members
         and (turns_left(now.turn) < turns_left(was.turn)
@@ -474,11 +480,11 @@ fn Reef.end_turns_that_are_ready(edit self) {
 }
 
 fn Reef.end_turn(edit self) {
-  claim if (old @game) is some(was) and @game is some(now) {
+  claim if (old @stage) is :playing(was) and @stage is :playing(now) {
     turns_left(now.turn) < turns_left(was.turn)
   }
 
-  before = @game.take() else panic("a game is under way")
+  :playing(before) = replace(edit @stage, :gathering) else panic("a game is under way")
   var after = copy before
   after.end_turn()
 
@@ -488,7 +494,7 @@ fn Reef.end_turn(edit self) {
   }
 
   if after.turn is not :over {
-    @game = after
+    @stage = :playing(after)
     return @begin_turn()
   }
 

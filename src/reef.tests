@@ -1,2 +1,4 @@
 // The game in progress, secrets and all.
-pub fn peek(reef: Reef) -> Game? { reef.game }
+pub fn peek(reef: Reef) -> Game? {
+  if reef.stage is :playing(played) { played } else { none }
+}
