@@ -1,11 +1,12 @@
 // Puts a game into words. `names` has a name for each seat. Only `ending` is given the game itself,
-// and the rest know just what's in one player's View.
+// and the rest know just what's in one player's View, or a season's results.
 import ./command { Name }
 import ./deal { Seat }
 import ./game { Choice, Foul, Game, Step, Turn }
 import ./harmony
 import ./links { Links }
 import ./seahorse { Look }
+import ./season { Season }
 import ./verdict
 import ./view { Glow, Other, View, Wish }
 
@@ -163,7 +164,7 @@ pub fn ending(played: Game, names: [Name]) -> Text {
     }
   }
 
-  outcomes = List.filled_by(names.size, seat => verdict.outcome(rankings, played.links, seat))
+  outcomes = verdict.all_outcomes(rankings, played.links)
   lines.push(score_table(played, outcomes, names))
   if outcomes.has(:broken) {
     found = harmony.find(rankings) else panic("every deal has a harmony")
@@ -201,6 +202,16 @@ fn pairs_text(linked: Links, names: [Name]) -> Text {
   }
 
   pairs.join(", ")
+}
+
+pub fn totals(running: Season, names: [Name]) -> Text {
+  entries = running.standings().map(entry => "{names[entry.seat]} {entry.total}")
+  "After game {running.results.size} of {running.games}: {entries.join(", ")}."
+}
+
+pub fn crowning(finished: Season, names: [Name]) -> Text {
+  champions = finished.champions().map(seat => names[seat])
+  if champions.is_empty() { "Nobody wins the season." } else { "Champion: {champions.join(", ")}." }
 }
 
 pub fn foul_text(foul: Foul, seen: View, names: [Name]) -> Text {

@@ -162,3 +162,13 @@ test "a recap has each morning's dances as the news told them, and then this tur
   played.end_turn()
   for seat in 0..6 { expect recap(view.of(played, seat), names) == dances }
 }
+
+test "the totals name every seahorse, and the crown may be shared or go to nobody" {
+  first: List<Int> = [5, 4, 3, 5, 2, 4]
+  blank = List.filled(6, 0)
+  expect totals(season.with_points([first]), names)
+    == "After game 1 of 2: ann 5, di 5, bo 4, flo 4, cy 3, ed 2."
+  expect crowning(season.with_points([first, [0, 0, 2, 0, 1, 0]]), names) == "Champion: cy."
+  expect crowning(season.with_points([first, blank]), names) == "Champion: ann, di."
+  expect crowning(season.with_points([blank, blank]), names) == "Nobody wins the season."
+}

@@ -80,6 +80,13 @@ pub fn outcome(rankings: [List<Seat>], links: Links, seat: Seat) -> Outcome {
   :lasting(rankings[seat].size - place)
 }
 
+pub fn all_outcomes(rankings: [List<Seat>], links: Links) -> List<Outcome> {
+  require links.partners.size == rankings.size
+  proved require are_complete(rankings)
+
+  List.filled_by(rankings.size, seat => outcome(rankings, links, seat))
+}
+
 pub fn Outcome.points(self) -> Int {
   claim result == if self is :lasting(points) { points } else { 0 }
 

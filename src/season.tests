@@ -1,0 +1,29 @@
+import ./games
+
+// A season whose games gave these points, with a list for each game.
+pub fn with_points(games: [List<Int>]) -> Season {
+  results = games.map(points => points.map(scored => {
+    if scored == 0 { Outcome.broken } else { :lasting(scored) }
+  }))
+
+  Season { games: max(games.size, min_games), players: games[0].size, results }
+}
+
+test "each finished game adds its points to the totals" {
+  var running = Season(2, 6)
+  running.record(games.finished(games.close_contest(), [(0, 1), (2, 3), (4, 5)]))
+  expect running.standings().map(each => (each.seat, each.total))
+    == [(0, 5), (3, 5), (1, 4), (5, 4), (2, 3), (4, 2)]
+  expect not running.is_over()
+
+  running.record(games.finished(games.wallflowers(), [(0, 1), (2, 4), (3, 5)]))
+  expect running.standings().map(each => (each.seat, each.total, each.lasted))
+    == [(2, 5, 2), (0, 5, 1), (3, 5, 1), (1, 4, 1), (5, 4, 1), (4, 3, 2)]
+  expect running.is_over() and running.champions() == [2]
+}
+
+test "lasting more often only settles a tie" {
+  expect with_points([[1, 3, 0], [1, 0, 0]]).champions() == [1]
+  expect with_points([[0, 1, 2, 1], [2, 1, 0, 1]]).champions() == [1, 3]
+  expect with_points([[0, 0, 0], [0, 0, 0]]).champions() == []
+}
