@@ -1,6 +1,7 @@
 // Reads the lines that players type.
 import ./deal { PlayerCount }
 import ./game { Dance }
+import ./season { GameCount }
 
 const default_reef = "lagoon"
 
@@ -17,6 +18,7 @@ pub type Command =
   | join(name: Name, reef: Name)
   | rejoin(reef: Name, key: Text)
   | start(players: PlayerCount?)
+  | season(games: GameCount, players: PlayerCount?)
   | play(Move)
   | look
   | help
@@ -40,6 +42,9 @@ pub fn parse(line: [u8]) -> Command? {
     ["rejoin", ..] => fail refusal("Type: rejoin REEF KEY")
     ["start"] => :start(none)
     ["start", count] => :start(parse_count(count))
+    ["season", games] => :season(parse_games(games), none)
+    ["season", games, count] => :season(parse_games(games), parse_count(count))
+    ["season", ..] => fail refusal("Type: season GAMES, or season GAMES {deal.min_players}")
     ["invite", ..] => :play(parse_invitation(words[1..]))
     ["link", name] => :play(:link(parse_name(name)))
     ["link", ..] => fail refusal("Type: link NAME")
@@ -59,6 +64,11 @@ fn parse_name(word: Str) -> Name {
 fn parse_count(word: Str) -> PlayerCount {
   if word.to_int() is some(number) and PlayerCount.of(number) is some(count) { return count }
   fail refusal("A game is for {deal.min_players} to {deal.max_players} seahorses.")
+}
+
+fn parse_games(word: Str) -> GameCount {
+  if word.to_int() is some(number) and GameCount.of(number) is some(games) { return games }
+  fail refusal("A season is {season.min_games} to {season.max_games} games.")
 }
 
 // Reads "NAME... to DANCE".
@@ -81,6 +91,8 @@ expect parse("join a\x1b[2J") fails Refusal { .. }
 expect parse("join You") fails Refusal { .. }
 expect parse("start 10") == :start(10)
 expect parse("start {each("5", "11", "-6", "six")}") fails Refusal { .. }
+expect parse("season 2") == :season(2, none)
+expect parse("Season 9, 10") == :season(9, 10)
 expect parse("invite bo, to to sway") == :play(:invite(["bo", "to"], :sway))
 expect parse("invite {each("", "bo", "to sway", "bo to waltz", "bo cy sway")}") fails Refusal { .. }
 

@@ -525,3 +525,76 @@ test "look and rejoin show the dances so far, and your own latest choice" with s
     expect send("cy", "look").ends_with("{dance}{waiting}")
   })
 }
+
+test "a season is refused like a game, with hints that name it, and then opens its first game"
+    with scenarios {
+  with_server(() => {
+    _ = send("ann", "join ann")
+    for games in ["1", "10", "x", "1 11"] {
+      expect send("ann", "season {games}") == "! A season is 2 to 9 games.\n"
+    }
+
+    for line in ["season", "season 3 6 6"] {
+      expect send("ann", line) == "! Type: season GAMES, or season GAMES 6\n"
+    }
+
+    expect send("ann", "season 3 11") == "! A game is for 6 to 10 seahorses.\n"
+    expect send("ann", "season 3")
+      == "! Gathered at lagoon: ann.\nWait for 6, or let wild seahorses fill in. Type: season 3 6\n"
+
+    told = send("ann", "season 3 6").lines()
+    expect told[0] == "ann begins a season of 3 games."
+    expect told[1].starts_with("From the wild: ") and told[1].count(", ") == 4
+    expect told[2..6].join("\n")
+      == "\n~~~ Game 1 of 3 ~~~\n\n~~~ Morning 1 of 4 ~~~  (120 seconds left)"
+    for line in ["season 3 6", "start 6"] {
+      expect send("ann", line) == "! The game has already begun.\n"
+    }
+  })
+}
+
+test "a season needs a seat for everyone, and can't begin during a single game" with scenarios {
+  with_server(() => {
+    for name in six { _ = send(name, "join {name}") }
+    _ = send("gus", "join gus")
+    expect send("gus", "season 4 6") == "! 7 have gathered. Type: season 4\n"
+    _ = send("gus", "start")
+    expect send("gus", "season 4") == "! The game has already begun.\n"
+  })
+}
+
+test "a season in which nobody types still ends, and a single game after it is just that"
+    with scenarios {
+  with_turn_time("2s", () => {
+    _ = send("ann", "join ann\nseason 2 6")
+    wait(39s)
+    told = receive("ann")
+    expect told.contains(
+      "\n~~~ Slack water ~~~  (2 seconds left)\nGame 2 of 2 is next. Type: ready\n"
+        + "Time is up for ann.\n\n~~~ Game 2 of 2 ~~~\n"
+    )
+    expect told.count("Champion: ") + told.count("Nobody wins the season.") == 1
+
+    var single = send("ann", "start 6\nlook")
+    wait(20s)
+    single += receive("ann")
+    expect single.contains("The tide turns") and single.contains("Gathered at lagoon: ann.")
+    for words in ["Game 1", "After game", "Slack water", "Champion", "season"] {
+      expect not single.contains(words)
+    }
+  })
+}
+
+test "the clock runs through a deserted season, which vanishes once everyone has quit"
+    with scenarios {
+  with_turn_time("10s", () => {
+    key = key_for("ann", "ann")
+    _ = send("ann", "season 9 6")
+    close("ann")
+    wait(100s)
+    expect send("ann", "rejoin lagoon {key}").contains("\nAfter game 1 of 9: ")
+    expect send("ann", "quit") == "Goodbye.\n"
+    expect send("again", "rejoin lagoon {key}").ends_with(no_seat)
+    expect send("bo", "join bo").contains("Gathered at lagoon: bo.")
+  })
+}

@@ -8,7 +8,8 @@ import ./game { Choice, Game, turns_left }
 import ./harmony
 import ./links { keeps_links }
 import ./notices { Notices }
-import ./stage { Stage }
+import ./season { GameCount, Season }
+import ./stage { SlackWater, Stage }
 import ./story
 import ./view
 import ./wild
@@ -20,30 +21,30 @@ pub data Letter { to: ClientId, text: Text }
 
 pub type Departure = cut_off | quit
 
-// Only a game has wild members, and ones who are away.
+// Only a game or a season has wild members, and ones who are away.
 type Presence = here(ClientId) | away(Departure) | wild
 
 // Whoever has the key can take the member over. A wild member has none.
 data Member { name: Name, presence: Presence, key: Text? = none }
 
-// During a game, a member's position in `members` is its seat.
+// During a game or a season, a member's position in `members` is its seat.
 pub type Reef {
   name: Name,
   turn_time: Duration,
   members: List<Member> = [],
   stage: Stage = :gathering,
-  turn_ends: MonotonicTime = MonotonicTime.distant_past(),  // only used during a game
+  turn_ends: MonotonicTime = MonotonicTime.distant_past(),  // not used while gathering
   last_left: MonotonicTime = MonotonicTime.distant_past(),  // only used while it's deserted
   notices: Notices = Notices(),
   letters: List<Letter> = [],
 }
   // Nothing that happens at a reef deals a game in progress again, or takes back any of its play.
   claim every method {
-    if (old @stage) is :playing(was) and @stage is :playing(now) { carries_on(was, now) }
+    if (old @stage) is :playing(was, _) and @stage is :playing(now, _) { carries_on(was, now) }
   }
   // A game is only put away once it's over, so it can't be dropped and then dealt again.
   claim every method {
-    if (old @stage) is :playing(was) and @stage is :gathering {
+    if (old @stage) is :playing(was, _) and @stage is not :playing(_, _) {
       any story.ending(ended, _) returned _ { ended.turn is :over and ended.deal == was.deal }
     }
   }
@@ -64,7 +65,7 @@ pub type Reef {
   }
   // Nobody can put off the end of a turn.
   claim every pub method {
-    if (old @stage) is :playing(was) and @stage is :playing(now) and now.turn == was.turn {
+    if (old @stage) is :playing(was, _) and @stage is :playing(now, _) and now.turn == was.turn {
       @turn_ends == old @turn_ends
     }
   }
@@ -81,10 +82,10 @@ pub type Reef {
   claim every pub method {
     if not (old self).is_stalled() { not @is_stalled() }
   }
-  claim if @stage is :playing(played) { played.turn is not :over }
-  claim if @stage is :playing(played) { played.deal.rankings.size == @members.size }
+  claim if @stage is :playing(played, _) { played.turn is not :over }
+  claim if @stage is :playing(played, _) { played.deal.rankings.size == @members.size }
   // Without a harmony to name, telling the ending would panic, and the game could never finish.
-  claim if @stage is :playing(played) { harmony.find(played.deal.rankings) is not none }
+  claim if @stage is :playing(played, _) { harmony.find(played.deal.rankings) is not none }
   claim @members.all_distinct(member => member.name)
   claim every member in @members { (member.presence is :wild) == (member.key is none) }
 
@@ -97,7 +98,7 @@ spec fn carries_on(was: Game, now: Game) -> Bool {
 
 // Unless the turn has ended, the game is just as it was, with everyone's choices.
 spec fn keeps_choices(before: Stage, after: Stage) -> Bool {
-  if before is :playing(was) and after is :playing(now) and now.turn == was.turn {
+  if before is :playing(was, _) and after is :playing(now, _) and now.turn == was.turn {
     now == was
   } else {
     true
@@ -118,8 +119,7 @@ spec fn Reef.is_held_by(self, seat: Seat, holder: Presence) -> Bool {
 }
 
 spec fn Reef.is_waiting_for_someone(self) -> Bool {
-  @stage is :playing(played)
-    and any seat, member in @members { member.presence is :here(_) and played.is_waiting_for(seat) }
+  any seat, member in @members { member.presence is :here(_) and @stage.is_waiting_for(seat) }
 }
 
 spec fn Reef.has_someone_here(self) -> Bool {
@@ -297,32 +297,52 @@ pub fn Reef.leave(edit self, client: ClientId, departure: Departure) {
 
 pub fn Reef.look(edit self, client: ClientId) {
   seat = @seat_of(client)
-  if @stage is :gathering { return @tell(seat, @gathering()) }
+  names = @names()
+  var lines = List<Text>()
+  match @stage {
+    :gathering => return @tell(seat, @gathering())
+    :playing(played, in_season) => {
+      lines.push(@briefing(seat))
+      if in_season is some(season) and season.results.size > 0 {
+        lines.push(story.totals(season, names))
+      }
 
-  recap = story.recap(view.of(@current_game(), seat), @names())
-  @tell(seat, ([@briefing(seat)] + recap + [@waiting_text()]).join("\n"))
+      lines.append(story.recap(view.of(played, seat), names))
+    }
+    :slack_water(slack) => {
+      lines = ["\n{slack.ending}", story.totals(slack.season, names), @briefing(seat)]
+    }
+  }
+
+  @tell(seat, (lines + [@waiting_text()]).join("\n"))
 }
 
-fn Reef.gathering(self) -> Text {
+// `hint` is the command that it suggests.
+fn Reef.gathering(self, hint: Str = "start") -> Text {
   next = if @members.size < min_players {
-    "Wait for {min_players}, or let wild seahorses fill in. Type: start {min_players}"
+    "Wait for {min_players}, or let wild seahorses fill in. Type: {hint} {min_players}"
   } else {
-    "Anyone may begin. Type: start"
+    "Anyone may begin. Type: {hint}"
   }
 
   "Gathered at {@name}: {@names().join(", ")}.\n{next}"
 }
 
 fn Reef.current_game(self) -> read Game {
-  :playing(played) = @stage else panic("a game is under way")
+  :playing(played, _) = @stage else panic("a game is under way")
   played
 }
 
 fn Reef.briefing(self, seat: Seat) -> Text {
+  seconds_left = max((@turn_ends - Clock.monotonic()).ms().ceil_div(1000), 0)
+  time_left = "({seconds_left.with_noun("second", "seconds")} left)"
+  if @stage is :slack_water(slack) {
+    return "\n{story.break_heading}  {time_left}\n{story.break_prompt(slack.season)}"
+  }
+
   seen = view.of(@current_game(), seat)
   names = @names()
-  seconds_left = max((@turn_ends - Clock.monotonic()).ms().ceil_div(1000), 0)
-  heading = "{story.heading(seen.turn)}  ({seconds_left.with_noun("second", "seconds")} left)"
+  heading = "{story.heading(seen.turn)}  {time_left}"
   "\n{heading}\n{story.standing(seen, names)}\n{story.prompt(seen, names)}"
 }
 
@@ -343,19 +363,27 @@ fn Reef.waiting_text(self) -> Text {
   if names.is_empty() { "Waiting for no one." } else { "Waiting for {names.join(", ")}." }
 }
 
-// Deals a game. If `wanted` is more than have gathered, wild seahorses make up the number.
-pub fn Reef.start(edit self, client: ClientId, wanted: PlayerCount?) {
+// Begins a season of `games`, or else a single game. If `wanted` is more than have gathered, wild
+// seahorses make up the number.
+pub fn Reef.start(edit self, client: ClientId, wanted: PlayerCount?, games: GameCount? = none) {
   if @stage is not :gathering { fail refusal("The game has already begun.") }
-  players = (wanted else PlayerCount.of(@members.size)) else fail refusal(@gathering())
-  if players < @members.size { fail refusal("{@members.size} have gathered. Type: start") }
+  hint = games.map(count => "season {count}") else "start"
+  players = (wanted else PlayerCount.of(@members.size)) else fail refusal(@gathering(hint))
+  if players < @members.size { fail refusal("{@members.size} have gathered. Type: {hint}") }
 
-  @tell_everyone("{@members[@seat_of(client)].name} begins the game.")
+  begun = games.map(count => "a season of {count} games") else "the game"
+  @tell_everyone("{@members[@seat_of(client)].name} begins {begun}.")
   var rng = chance.new_generator()
   wild_names = wild.pick_names(@names(), players - @members.size, edit rng)
   @members.append(wild_names.map(name => Member { name, presence: :wild }))
   if wild_names.size > 0 { @tell_everyone("From the wild: {wild_names.join(", ")}.") }
 
-  @stage = :playing(Game(harmony.fair_deal(players)))
+  @begin_game(games.map(count => Season(count, players)))
+}
+
+fn Reef.begin_game(edit self, take in_season: Season?) {
+  if in_season is some(season) { @tell_everyone("\n{story.game_heading(season)}") }
+  @stage = :playing(Game(harmony.fair_deal(@members.size)), in_season)
   @begin_turn()
 }
 
@@ -371,6 +399,7 @@ pub fn Reef.play(edit self, client: ClientId, move: Move) {
   }
 
   if @stage is :gathering { fail refusal("The game hasn't begun. Type: start") }
+  if @stage is :slack_water(_) { fail refusal("The next game hasn't begun. Type: ready") }
 
   seat = @seat_of(client)
   choice: Choice = match move {
@@ -395,15 +424,15 @@ fn Reef.choose(edit self, seat: Seat, take choice: Choice) {
   claim before Game.choose(_, chooser, chosen) { chooser == seat and chosen == old choice }
   claim if succeeds { Game.choose returned _ }
 
-  :playing(played) = edit @stage else panic("a game is under way")
+  :playing(played, _) = edit @stage else panic("a game is under way")
   played.choose(seat, choice)
 }
 
 fn Reef.begin_turn(edit self) {
   // Each turn gets its full time.
   claim any Clock.monotonic() returned now { @turn_ends == now + @turn_time }
-  claim if (old @stage) is :playing(was) {
-    @stage is :playing(now) and now.turn == was.turn and every seat, member in @members {
+  claim if (old @stage) is :playing(was, _) {
+    @stage is :playing(now, _) and now.turn == was.turn and every seat, member in @members {
       member.presence is :wild or now.is_waiting_for(seat) == was.is_waiting_for(seat)
     }
   }
@@ -412,9 +441,9 @@ fn Reef.begin_turn(edit self) {
   for seat in 0..@members.size {
     if @members[seat].presence is not :wild {
       @tell(seat, @briefing(seat))
-    } else if @stage.is_waiting_for(seat) {
+    } else if @stage is :playing(played, _) and played.is_waiting_for(seat) {
       var rng = chance.new_generator()
-      choice = wild.choose(view.of(@current_game(), seat), edit rng)
+      choice = wild.choose(view.of(played, seat), edit rng)
       @choose(seat, choice) catch _ { panic("a wild seahorse's choice is legal") }
     }
   }
@@ -433,7 +462,7 @@ pub fn Reef.call_time(edit self) {
   claim if succeeds { Reef.is_out_of_time returned _ }
 
   // Whoever is silent, the game then moves on.
-  claim if (old @stage) is :playing(was) and @stage is :playing(now) {
+  claim if (old @stage) is :playing(was, _) and @stage is :playing(now, _) {
     (turns_left(now.turn) < turns_left(was.turn)) == (Reef.is_out_of_time returned true)
   }
 
@@ -460,15 +489,17 @@ fn Reef.end_turns_that_are_ready(edit self) {
     @stage == old @stage and @members == old @members
   }
 
-  claim if (old @stage) is :playing(was) and @stage is :playing(now) and now.turn == was.turn {
+  claim if (old @stage) is :playing(was, _)
+      and @stage is :playing(now, _)
+      and now.turn == was.turn {
     @turn_ends == old @turn_ends
   }
 
   while @is_turn_ready() {
     invariant @members == old @members
       or (@stage is :gathering and @members == only_here(old @members))
-    invariant if @stage is :playing(now) {
-      (old @stage) is :playing(was)
+    invariant if @stage is :playing(now, _) {
+      (old @stage) is :playing(was, _)
         and carries_on(was, now)
         and @members == old @members
         and (turns_left(now.turn) < turns_left(was.turn)
@@ -480,11 +511,18 @@ fn Reef.end_turns_that_are_ready(edit self) {
 }
 
 fn Reef.end_turn(edit self) {
-  claim if (old @stage) is :playing(was) and @stage is :playing(now) {
+  claim if (old @stage) is :playing(was, _) and @stage is :playing(now, _) {
     turns_left(now.turn) < turns_left(was.turn)
   }
 
-  :playing(before) = replace(edit @stage, :gathering) else panic("a game is under way")
+  match replace(edit @stage, :gathering) {
+    :gathering => panic("a game or a season is under way")
+    :playing(played, in_season) => @play_turn(played, in_season)
+    :slack_water(slack) => @begin_game(slack.season)
+  }
+}
+
+fn Reef.play_turn(edit self, before: Game, take in_season: Season?) {
   var after = copy before
   after.end_turn()
 
@@ -493,12 +531,29 @@ fn Reef.end_turn(edit self) {
     @tell(seat, "\n{story.news(view.of(before, seat), view.of(after, seat), names)}")
   }
 
-  if after.turn is not :over {
-    @stage = :playing(after)
-    return @begin_turn()
+  if after.turn is :over { return @end_game(after, in_season) }
+
+  @stage = :playing(after, in_season)
+  @begin_turn()
+}
+
+fn Reef.end_game(edit self, finished: Game, take in_season: Season?) {
+  proved require finished.turn is :over
+
+  names = @names()
+  ending = story.ending(finished, names)
+  @tell_everyone("\n{ending}")
+  if edit in_season is some(season) {
+    season.record(finished)
+    @tell_everyone(story.totals(season, names))
+    if not season.is_over() {
+      @stage = :slack_water(SlackWater { season, ending })
+      return @begin_turn()
+    }
+
+    @tell_everyone(story.crowning(season, names))
   }
 
-  @tell_everyone("\n{story.ending(after, names)}")
   @members.retain(member => member.presence is :here(_))
   @tell_everyone("\n{@gathering()}")
 }

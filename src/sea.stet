@@ -131,6 +131,9 @@ pub fn Sea.run(edit self, edit tx: Tx, client: ClientId, command: Command) {
     :start(players) => {
       @change_reef(edit tx, @reef_of(client), (edit reef) => reef.start(client, players))
     }
+    :season(games, players) => {
+      @change_reef(edit tx, @reef_of(client), (edit reef) => reef.start(client, players, games))
+    }
     :play(move) => @change_reef(edit tx, @reef_of(client), (edit reef) => reef.play(client, move))
     :look => @change_reef(edit tx, @reef_of(client), (edit reef) => reef.look(client))
     :help => @tell(edit tx, client, words.help)

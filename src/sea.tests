@@ -1,9 +1,15 @@
 import clock { FakeRandom }
+import ./deal { Deal }
 import ./game { Dance, Game }
 
 // The game at the lagoon, secrets and all.
 pub fn peek() -> Game? {
   shared_state.read(Shared, sea => reef.peek(try sea.reefs.get("lagoon")))
+}
+
+// Swaps the deal of the game that has just begun at the lagoon.
+pub fn redeal(dealt: Deal) {
+  shared_state.change(Shared, (sea, _) => reef.redeal(edit sea.reefs.at_to_edit("lagoon"), dealt))
 }
 
 // With so few clients and names, random steps often run into each other.

@@ -10,16 +10,16 @@ pub fn with_points(games: [List<Int>]) -> Season {
 }
 
 test "each finished game adds its points to the totals" {
-  var running = Season(2, 6)
-  running.record(games.finished(games.close_contest(), [(0, 1), (2, 3), (4, 5)]))
-  expect running.standings().map(each => (each.seat, each.total))
+  var season = Season(2, 6)
+  season.record(games.finished(games.close_contest(), [(0, 1), (2, 3), (4, 5)]))
+  expect season.standings().map(each => (each.seat, each.total))
     == [(0, 5), (3, 5), (1, 4), (5, 4), (2, 3), (4, 2)]
-  expect not running.is_over()
+  expect not season.is_over()
 
-  running.record(games.finished(games.wallflowers(), [(0, 1), (2, 4), (3, 5)]))
-  expect running.standings().map(each => (each.seat, each.total, each.lasted))
+  season.record(games.finished(games.wallflowers(), [(0, 1), (2, 4), (3, 5)]))
+  expect season.standings().map(each => (each.seat, each.total, each.lasted))
     == [(2, 5, 2), (0, 5, 1), (3, 5, 1), (1, 4, 1), (5, 4, 1), (4, 3, 2)]
-  expect running.is_over() and running.champions() == [2]
+  expect season.is_over() and season.champions() == [2]
 }
 
 test "lasting more often only settles a tie" {

@@ -204,13 +204,21 @@ fn pairs_text(linked: Links, names: [Name]) -> Text {
   pairs.join(", ")
 }
 
-pub fn totals(running: Season, names: [Name]) -> Text {
-  entries = running.standings().map(entry => "{names[entry.seat]} {entry.total}")
-  "After game {running.results.size} of {running.games}: {entries.join(", ")}."
+pub fn game_heading(season: Season) -> Text { "~~~ {next_game(season)} ~~~" }
+
+pub const break_heading = "~~~ Slack water ~~~"
+
+pub fn break_prompt(season: Season) -> Text { "{next_game(season)} is next. Type: ready" }
+
+fn next_game(season: Season) -> Text { "Game {season.results.size + 1} of {season.games}" }
+
+pub fn totals(season: Season, names: [Name]) -> Text {
+  entries = season.standings().map(entry => "{names[entry.seat]} {entry.total}")
+  "After game {season.results.size} of {season.games}: {entries.join(", ")}."
 }
 
-pub fn crowning(finished: Season, names: [Name]) -> Text {
-  champions = finished.champions().map(seat => names[seat])
+pub fn crowning(season: Season, names: [Name]) -> Text {
+  champions = season.champions().map(seat => names[seat])
   if champions.is_empty() { "Nobody wins the season." } else { "Champion: {champions.join(", ")}." }
 }
 
