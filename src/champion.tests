@@ -1,5 +1,4 @@
 // Six people play seasons whose deals are stacked, so that the points are known.
-import tasks
 import ./clients { ask, connect, receive }
 import ./deal { Deal, Seat }
 import ./game
@@ -43,13 +42,15 @@ fn play(people: [ClientId], dealt: Deal, pairs: [(Seat, Seat)]) -> Text {
   told[0]
 }
 
-fn end_break() { _ = tasks.within(121s, sea.keep_time) }
+fn end_break(people: [ClientId]) {
+  for client in people { _ = ask(client, "ready") }
+}
 
 fn play_close_contest(people: [ClientId]) {
   expect play(people, games.close_contest(), [(0, 1), (2, 3), (4, 5)])
     == "{after_close_contest}\n\n~~~ Slack water ~~~  (120 seconds left)\n"
       + "Game 2 of 2 is next. Type: ready\n"
-  end_break()
+  end_break(people)
 }
 
 const gathered = "\nGathered at lagoon: ann, bo, cy, di, ed, flo.\nAnyone may begin. Type: start\n"
@@ -72,7 +73,7 @@ test "those who are still equal share the crown, and the next season starts from
 
   _ = ask(people[0], "season 2")
   _ = play(people, games.sweethearts(), doomed_pairs)
-  end_break()
+  end_break(people)
   expect play(people, games.sweethearts(), doomed_pairs)
     == "After game 2 of 2: ann 0, bo 0, cy 0, di 0, ed 0, flo 0.\nNobody wins the season.\n{gathered}"
 }

@@ -20,6 +20,7 @@ pub type Command =
   | start(players: PlayerCount?)
   | season(games: GameCount, players: PlayerCount?)
   | play(Move)
+  | ready
   | look
   | help
   | quit
@@ -49,6 +50,7 @@ pub fn parse(line: [u8]) -> Command? {
     ["link", name] => :play(:link(parse_name(name)))
     ["link", ..] => fail refusal("Type: link NAME")
     ["rest"] => :play(:rest)
+    ["ready"] => :ready
     ["look"] => :look
     ["help"] => :help
     ["quit"] => :quit

@@ -13,6 +13,7 @@ import ./talk
 // There's one route from a connection to a seat, and each function on it claims whom it acts for.
 claim never uses Game.choose except [Reef.choose]
 claim never uses Reef.play except [Sea.run]
+claim never uses Reef.ready except [Sea.run]
 claim never uses Reef.rejoin except [Sea.run]
 claim never uses Reef.leave except [Sea.run, Sea.disconnect]
 claim never uses Sea.run except [talk.handle_connection]

@@ -526,6 +526,8 @@ test "look and rejoin show the dances so far, and your own latest choice" with s
   })
 }
 
+const nothing_to_be_ready_for = "! There's nothing to be ready for.\n"
+
 test "a season is refused like a game, with hints that name it, and then opens its first game"
     with scenarios {
   with_server(() => {
@@ -539,6 +541,7 @@ test "a season is refused like a game, with hints that name it, and then opens i
     }
 
     expect send("ann", "season 3 11") == "! A game is for 6 to 10 seahorses.\n"
+    expect send("ann", "ready") == nothing_to_be_ready_for
     expect send("ann", "season 3")
       == "! Gathered at lagoon: ann.\nWait for 6, or let wild seahorses fill in. Type: season 3 6\n"
 
@@ -560,6 +563,7 @@ test "a season needs a seat for everyone, and can't begin during a single game" 
     expect send("gus", "season 4 6") == "! 7 have gathered. Type: season 4\n"
     _ = send("gus", "start")
     expect send("gus", "season 4") == "! The game has already begun.\n"
+    expect send("gus", "ready") == nothing_to_be_ready_for
   })
 }
 
@@ -596,5 +600,68 @@ test "the clock runs through a deserted season, which vanishes once everyone has
     expect send("ann", "quit") == "Goodbye.\n"
     expect send("again", "rejoin lagoon {key}").ends_with(no_seat)
     expect send("bo", "join bo").contains("Gathered at lagoon: bo.")
+  })
+}
+
+// Each of these people rests in every turn of a game that has no wild seahorses.
+fn rest_through_game(people: [Str]) {
+  for _ in 0..7 {
+    for name in people { _ = send(name, "rest") }
+  }
+}
+
+test "in a break, people can only get ready, and that stands through a drop" with scenarios {
+  with_server(() => {
+    keys = six.map(name => key_for(name, name))
+    expect send("ann", "season 2\nready").ends_with(nothing_to_be_ready_for)
+    expect send("ann", "invite bo to flash").starts_with("Chosen")
+    rest_through_game(six)
+    told = receive("ann")
+    ending = told[(told.find_bytes("\n~~~ The tide turns") else panic("the game has ended"))..]
+    expect ending.contains("\nAfter game 1 of 2: ")
+    expect ending.ends_with("water ~~~  (120 seconds left)\nGame 2 of 2 is next. Type: ready\n")
+
+    expect send("gus", "join gus")
+      .ends_with("! A game is under way at lagoon. Pick another reef: join gus REEF\n")
+    expect send("gus", "ready") == "! Join a reef first. Type: join NAME\n"
+    for line in ["rest", "invite bo to sway", "link nobody"] {
+      expect send("ann", line) == "! The next game hasn't begun. Type: ready\n"
+    }
+
+    for line in ["start", "season 2"] {
+      expect send("ann", line) == "! The game has already begun.\n"
+    }
+
+    waiting = "Waiting for bo, cy, di, ed, flo.\n"
+    expect send("ann", "ready\nready") == "Ready. {waiting}".repeat(2)
+    close("ann")
+    wait(30s)
+    caught_up = ending.replace("(120 seconds", "(89 seconds") + waiting
+    expect send("ann", "rejoin lagoon {keys[0]}") == "{words.greeting}\nann is back.\n{caught_up}"
+    expect send("ann", "look") == caught_up
+
+    for name in six[1..5] { _ = send(name, "ready") }
+    for name in six { _ = receive(name) }
+    openings = [send("flo", "ready")] + six[..5].map(name => receive(name))
+    for opening in openings {
+      expect opening.starts_with("\n~~~ Game 2 of 2 ~~~\n\n~~~ Morning 1 of 4 ~~~  (120 seconds")
+      expect opening.lines().count(row => row.words().list() is [_, _, _, _, _, "?", "?"]) == 5
+    }
+  })
+}
+
+test "when everyone is ready at once, and twice over, just one game is dealt" with scenarios {
+  with_server(() => {
+    for name in six { _ = send(name, "join {name}") }
+    _ = send("ann", "season 3")
+    rest_through_game(six)
+    for name in six { _ = receive(name) }
+    told = simulate(only: [], () => tasks.map_index(6, i => send(six[i], "ready\nready")))
+    wait(5s)
+    for seat, name in six {
+      heard = told[seat] + receive(name)
+      expect heard.count("~~~ Game ") == 1 and heard.count("~~~ Morning 1") == 1
+      expect send(name, "look").ends_with("Waiting for ann, bo, cy, di, ed, flo.\n")
+    }
   })
 }

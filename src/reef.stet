@@ -416,6 +416,14 @@ pub fn Reef.play(edit self, client: ClientId, move: Move) {
   @end_turns_that_are_ready()
 }
 
+pub fn Reef.ready(edit self, client: ClientId) {
+  seat = @seat_of(client)
+  :slack_water(slack) = edit @stage else fail refusal("There's nothing to be ready for.")
+  slack.ready.push_unique(seat)
+  if @awaited().size > 0 { @tell(seat, "Ready. {@waiting_text()}") }
+  @end_turns_that_are_ready()
+}
+
 fn Reef.seat_named(self, name: Name) -> Seat {
   @names().find(name) else fail refusal("Nobody here is called {name}.")
 }

@@ -110,6 +110,7 @@ fn Sea.leave(edit self, edit tx: Tx, client: ClientId, departure: Departure) {
 pub fn Sea.run(edit self, edit tx: Tx, client: ClientId, command: Command) {
   // A command only ever acts for the client that sent it.
   claim before Reef.play(_, mover, move) { mover == client and command == :play(move) }
+  claim before Reef.ready(_, sender) { sender == client and command is :ready }
   claim before Reef.rejoin(_, taker, key) {
     taker == client and command is :rejoin(_, sent) and sent == key
   }
@@ -135,6 +136,7 @@ pub fn Sea.run(edit self, edit tx: Tx, client: ClientId, command: Command) {
       @change_reef(edit tx, @reef_of(client), (edit reef) => reef.start(client, players, games))
     }
     :play(move) => @change_reef(edit tx, @reef_of(client), (edit reef) => reef.play(client, move))
+    :ready => @change_reef(edit tx, @reef_of(client), (edit reef) => reef.ready(client))
     :look => @change_reef(edit tx, @reef_of(client), (edit reef) => reef.look(client))
     :help => @tell(edit tx, client, words.help)
     :quit => {
