@@ -665,3 +665,71 @@ test "when everyone is ready at once, and twice over, just one game is dealt" wi
     }
   })
 }
+
+const stayers = ["ann", "di", "ed", "flo"]
+
+// The six play the first game of three. Bo quits in it, and cy is cut off. Returns their keys.
+fn lose_two_in_game_1() -> (Text, Text) {
+  keys = six.map(name => key_for(name, name))
+  _ = send("ann", "season 3")
+  expect send("bo", "quit").ends_with("Goodbye.\n")
+  close("cy")
+  rest_through_game(stayers)
+  standings = receive("ann").lines().first_where(line => line.starts_with("After game 1 of 3: "))
+  expect standings is some(line) and line.contains(" bo ") and line.contains(" cy ")
+  (keys[1], keys[2])
+}
+
+test "whoever quit goes wild at the next deal, and whoever was cut off keeps their seat"
+    with scenarios {
+  with_server(() => {
+    (bo_key, cy_key) = lose_two_in_game_1()
+    for name in stayers { _ = send(name, "ready") }
+    expect receive("ann").starts_with("bo has gone wild.\n\n~~~ Game 2 of 3 ~~~\n")
+    expect send("bo again", "rejoin lagoon {bo_key}").ends_with(no_seat)
+
+    // Bo invites two of the five, so at least one of these four is among them.
+    for name in stayers { _ = send(name, "invite bo cy to sway") }
+    var told = receive("ann")
+    expect told.contains("bo (") and not told.contains("cy (")
+    rest_through_game(stayers)
+    for name in stayers { _ = send(name, "ready") }
+    expect not receive("ann").contains("gone wild")
+
+    back = send("cy", "rejoin lagoon {cy_key}")
+    expect back.contains("You are cy: ") and back.contains("\nAfter game 2 of 3: ")
+    rest_through_game(stayers[..] + ["cy"])
+    told = receive("ann")
+    expect told.contains("\nAfter game 3 of 3: ")
+    expect told.contains("Gathered at lagoon: ann, cy, di, ed, flo.")
+  })
+}
+
+test "whoever quit keeps their seat by coming back in the break, even if they're then cut off"
+    with scenarios {
+  with_server(() => {
+    (bo_key, _) = lose_two_in_game_1()
+    expect send("bo again", "rejoin lagoon {bo_key}").contains("~~~ Slack water ~~~")
+    if each(true, false) { close("bo again") } else { _ = send("bo again", "ready") }
+    for name in stayers { _ = send(name, "ready") }
+    told = receive("ann")
+    expect told.contains("~~~ Game 2 of 3 ~~~") and not told.contains("gone wild")
+    expect send("bo at last", "rejoin lagoon {bo_key}").contains("You are bo: ")
+  })
+}
+
+test "going wild is announced even when comings and goings aren't, and can follow a quit at once"
+    with scenarios {
+  with_server(() => {
+    (_, cy_key) = lose_two_in_game_1()
+    for at in 0..30 { _ = send("cy{at}", "rejoin lagoon {cy_key}") }
+    for name in stayers { _ = send(name, "ready") }
+    _ = receive("ann")
+    expect send("cy29", "quit") == "Goodbye.\n"
+    expect receive("ann").starts_with("bo has gone wild.\ncy has gone wild.\n\n~~~ Game 2 of 3")
+
+    // Nobody is left to keep the season for.
+    for name in stayers { _ = send(name, "quit") }
+    expect send("gus", "join gus").contains("Gathered at lagoon: gus.")
+  })
+}

@@ -526,7 +526,19 @@ fn Reef.end_turn(edit self) {
   match replace(edit @stage, :gathering) {
     :gathering => panic("a game or a season is under way")
     :playing(played, in_season) => @play_turn(played, in_season)
-    :slack_water(slack) => @begin_game(slack.season)
+    :slack_water(slack) => {
+      @turn_quitters_wild()
+      @begin_game(slack.season)
+    }
+  }
+}
+
+// This doesn't go through `announce`, since nobody may miss it and it happens once to a seat.
+fn Reef.turn_quitters_wild(edit self) {
+  for seat in 0..@members.size {
+    if @members[seat].presence is not :away(:quit) { continue }
+    @members[seat] = Member { name: @members[seat].name, presence: :wild }
+    @tell_everyone("{@members[seat].name} has gone wild.")
   }
 }
 
