@@ -7,6 +7,10 @@ pub fn peek() -> Game? {
   shared_state.read(Shared, sea => reef.peek(try sea.reefs.get("lagoon")))
 }
 
+pub fn peek_ending() -> Text? {
+  shared_state.read(Shared, sea => reef.peek_ending(try sea.reefs.get("lagoon")))
+}
+
 // Swaps the deal of the game that has just begun at the lagoon.
 pub fn redeal(dealt: Deal) {
   shared_state.change(Shared, (sea, _) => reef.redeal(edit sea.reefs.at_to_edit("lagoon"), dealt))
@@ -15,7 +19,18 @@ pub fn redeal(dealt: Deal) {
 // With so few clients and names, random steps often run into each other.
 type Who = Int where 0 <= it < 3
 type Pick = Int where 0 <= it < 6
-type Act = join | start | invite(Pick, Dance) | link(Pick) | rest | look | drop | rejoin | wait
+
+type Act =
+  | join
+  | start
+  | invite(Pick, Dance)
+  | link(Pick)
+  | rest
+  | ready
+  | look
+  | drop
+  | rejoin
+  | wait
 
 data Player { client: ClientId, key: Text = "", ranking: List<Name> = [] }
 
@@ -53,7 +68,7 @@ test "whatever players do, rankings stay put and nothing is left behind" (steps:
     sea.run(edit tx, players[who].client, :join("p{who}", "lagoon"))
   }
 
-  sea.run(edit tx, players[0].client, :start(6))
+  sea.run(edit tx, players[0].client, each(Command.start(6), :season(2, 6)))
   for (who, act) in steps {
     for edit player in players { player.read_output(edit sea) }
 
@@ -64,6 +79,7 @@ test "whatever players do, rankings stay put and nothing is left behind" (steps:
       :invite(guest, dance) => :play(:invite([player.pick(guest)], dance))
       :link(other) => :play(:link(player.pick(other)))
       :rest => :play(:rest)
+      :ready => :ready
       :look => :look
       :rejoin => :rejoin("lagoon", player.key)
       :drop => {
