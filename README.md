@@ -9,7 +9,7 @@ only if nobody in your pair would rather be with someone who would rather be wit
     stet build
     tmp/main --listen 127.0.0.1:7000
 
-`--turn-time 45s` changes how long players have for each turn, which is two minutes by default. To
+`--turn-time 45s` changes how long players have for each turn or break, which is two minutes by default. To
 let other machines in, listen on `0.0.0.0:7000`. Nothing is encrypted, and nothing is saved.
 The server takes about 1,600 connections for each GB of memory, and tells any more that the sea is
 full. It goes by the machine's or the container's memory, unless you set a limit like `STET_MEMORY=1G`.
@@ -28,11 +28,13 @@ seahorses will play with you:
 |-|-|
 | `join NAME [REEF]` | Gathers at a reef, which is `lagoon` unless you name another. Each reef has its own game. |
 | `start [6-10]` | Begins a game. With a number, wild seahorses fill the empty seats. |
+| `season GAMES [6-10]` | Begins a season of 2 to 9 games. Seats are filled as by `start`. |
+| `ready` | Says that you're ready for a season's next game, in the break before it. |
 | `invite NAME... to DANCE` | Invites up to two to dance, or three in a game of nine or ten. |
 | `link NAME` | Reaches for a tail, on the last morning. |
 | `rest` | Does nothing this turn. |
 | `rejoin REEF KEY` | Takes your seat back if you were cut off. You get the key when you join. |
-| `look` | Shows your ranking, what you know of each seahorse, every dance so far, and what you've chosen in this turn. A rejoin shows the same. |
+| `look` | Shows your ranking, what you know of each seahorse, every dance so far, and what you've chosen in this turn. In a season it shows the standings too. A rejoin shows the same. |
 | `help`, `quit` | Explains the game, or leaves. |
 
 1. **The deal.** Everyone has a color, a rhythm and a perch, and secretly wants one of each in a
@@ -47,6 +49,26 @@ seahorses will play with you:
    you score 1 point for your last choice, and 1 more for each place above that.
 
 A turn ends once everyone has chosen, or its time is up.
+
+### Seasons
+
+The same seahorses play every game of a season, each time with a fresh deal. After each game, everyone
+is told the standings:
+
+    After game 1 of 3: ann 5, di 5, bo 4, flo 4, cy 3, ed 2.
+
+The higher total comes first, then whoever's pair has lasted in more games, then the earlier seat.
+Between games comes slack water, a break that ends like a turn: once everyone there has typed `ready`,
+or its time is up. After the last game, the highest total is champion, and among equals whoever's pair
+lasted most often. Any who are still equal share it, and nobody wins if all have 0.
+
+If you're cut off, you keep your seat, key and total, and are dealt into each game. If you `quit`, and
+aren't back when the next game is dealt, your seahorse goes wild. It keeps its name and total, and can
+still win, but your key no longer works.
+
+### Coming and going
+
+Here a whole season, with its breaks, counts as one game.
 
 When a game's last connection ends, the game is kept for two minutes. Every key to it works, and nobody
 can join its reef. A rejoin ends that wait, and being deserted again begins a new one. While nobody is

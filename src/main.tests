@@ -733,3 +733,11 @@ test "going wild is announced even when comings and goings aren't, and can follo
     expect send("gus", "join gus").contains("Gathered at lagoon: gus.")
   })
 }
+
+test "the help explains how to play a season" with scenarios {
+  with_server(() => {
+    told = send("ann", "help")
+    expect told.contains("A season is 2 to 9 games")
+    expect told.contains("\n  season GAMES [6-10] ") and told.contains("\n  ready ")
+  })
+}

@@ -1,5 +1,6 @@
 // What the server says to a client that isn't in a game yet.
 import ./game
+import ./season
 
 pub const greeting = """
   ~~~ The Seahorse Morning Dance ~~~
@@ -14,10 +15,14 @@ pub const help = """
   same wave link tails for good, and at the end the current pairs whoever is left.
   Then any two who would both rather be together break up their pairs. If yours lasts, you score
   1 point for your last choice, and 1 more for each place above that.
+  A season is {season.min_games} to {season.max_games} games with a break between them, and the highest total is champion. If you
+  quit, and aren't back when the next game is dealt, your seahorse goes wild.
 
     join NAME [REEF]         gather at a reef, which is lagoon unless you name another
     rejoin REEF KEY          take your seat back if your connection drops
     start [6-10]             begin a game; with a number, wild seahorses fill the empty seats
+    season GAMES [6-10]      begin a season of that many games, with seats filled as by start
+    ready                    in a season's break, say that you're ready for the next game
     invite NAME... to DANCE  flash shows the color you want, sway the rhythm, circle the perch
     link NAME                reach for a tail, on the last morning
     rest                     do nothing this turn

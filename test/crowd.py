@@ -14,6 +14,7 @@ ADDRESS = ("127.0.0.1", int(os.environ["PORT"]))
 CROWD = 900  # more than either server's memory can hold
 DESERTED = 100  # how many deserted games are kept
 TURNS = ["Morning 1", "Morning 2", "Morning 3", "wave 1", "wave 2", "wave 3", "wave 4"]
+BREAK = "Slack water"
 
 
 @contextlib.contextmanager
@@ -61,28 +62,36 @@ def play_alone(client):
     read_until(client, "wave 1")
 
 
-def desert_large_game(reef):
-    """Ten with the longest names dance all that they can, and drop. Returns a line to rejoin by."""
+def desert_large_game(reef, games):
+    """Ten with the longest names dance all that they can, and drop as late as they can.
+
+    In a season that's the last break, which holds a whole ending. Returns a line to rejoin by, and
+    a heading that it shows."""
     names = [f"seahorsenumber{seat:02}" for seat in range(10)]
     with contextlib.ExitStack() as clients:
         players = [clients.enter_context(connect()) for _ in names]
         for name, player in zip(names, players):
             player.sendall(f"join {name} {reef}\n".encode())
             rejoin = re.search(r"rejoin .*\n", read_until(player, "Gathered"))[0]
-        players[0].sendall(b"start\n")
+        players[0].sendall(b"start\n" if games == 1 else f"season {games}\n".encode())
 
-        for turn in TURNS:
+        *turns, last = TURNS if games == 1 else (TURNS + [BREAK]) * (games - 1)
+        for turn in turns:
             for seat, player in enumerate(players):
                 read_until(player, turn)
                 guests = " ".join(names[(seat + step) % 10] for step in (1, 5, 9))
                 if turn.startswith("Morning"):
                     player.sendall(f"invite {guests} to circle\n".encode())
-                elif turn != TURNS[-1]:
+                elif turn == BREAK:
+                    player.sendall(b"ready\n")
+                else:
                     player.sendall(f"link {names[(seat + 1) % 10]}\n".encode())
 
         for player in players:
+            read_until(player, last)
+        for player in players:
             drop(player)
-    return rejoin
+    return rejoin, last
 
 
 def drop(client):
@@ -92,14 +101,14 @@ def drop(client):
         pass
 
 
-def desert_many_games():
+def desert_many_games(games=1):
     """Deserts more games than memory could hold, and returns a line to rejoin each that's kept."""
     for number in range(10_000):
         with connect() as client:
             client.sendall(f"join ann solo{number}\nstart 6\n".encode())
             read_until(client, "Morning 1")
             drop(client)
-    return [desert_large_game(f"desertedreef{number:04}") for number in range(DESERTED)]
+    return [desert_large_game(f"desertedreef{number:04}", games) for number in range(DESERTED)]
 
 
 def check_crowd(open_connection, behave, memory="32M", fewest=30, prepare=list):
@@ -128,10 +137,10 @@ def check_crowd(open_connection, behave, memory="32M", fewest=30, prepare=list):
             read_until(player, "The tide turns")
             drop(player)
 
-        for rejoin in rejoins:
+        for rejoin, heading in rejoins:
             with connect() as client:
                 client.sendall(rejoin.encode())
-                read_until(client, "wave 4")
+                read_until(client, heading)
                 drop(client)
 
 
@@ -144,3 +153,5 @@ check_crowd(connect_narrowly, stop_reading)
 
 # This is the least memory that a server can be given.
 check_crowd(connect_narrowly, stop_reading, memory="16M", fewest=10, prepare=desert_many_games)
+check_crowd(connect_narrowly, stop_reading, memory="16M", fewest=10,
+            prepare=lambda: desert_many_games(games=9))

@@ -1,7 +1,7 @@
 #!/usr/bin/env python3
-"""Plays many full games at once against the built server, over real sockets.
+"""Plays many full games and seasons at once against the built server, over real sockets.
 
-Each ending is checked against the spec, using only what the players were told."""
+Each ending, total and champion is checked against the spec, using only what the players were told."""
 import asyncio
 import os
 import random
@@ -9,7 +9,9 @@ import re
 import socket
 
 REEFS = 40
+SEASONS = 10
 PORT = int(os.environ["PORT"])
+AFTER_A_GAME = ("Gathered", "Game ")
 
 
 async def read_until(reader, *endings):
@@ -33,9 +35,8 @@ async def play(reader, writer, rng):
     """Plays one seat, and returns the ranking that it was dealt and the lines of the ending."""
     dealt = None
     while True:
-        lines = await read_until(reader, "Invite up", "Reach for", "You hold", "Gathered")
-        if lines[-1].startswith("Gathered"):
-            writer.close()
+        lines = await read_until(reader, "Invite up", "Reach for", "You hold", *AFTER_A_GAME)
+        if lines[-1].startswith(AFTER_A_GAME):
             return dealt, lines[lines.index("~~~ The tide turns ~~~"):]
 
         rows = [line for line in lines if re.match(r"  \d\w\w ", line)]
@@ -52,6 +53,7 @@ async def play(reader, writer, rng):
 
 
 def check_ending(rankings, ending):
+    """Returns each player's points."""
     table = re.findall(r"^  (p\d) +(\d) +(?:(stays with|parts from) (p\d)|alone) +(.*)$",
                        "\n".join(ending), re.M)
     assert {row[0]: row[4].split() for row in table} == rankings
@@ -70,16 +72,50 @@ def check_ending(rankings, ending):
         lasts = bool(partner) and not is_tempted(name) and not is_tempted(partner)
         assert (fate == "stays with") == lasts, ending
         assert int(points) == (len(rankings[name]) - len(better(name)) if lasts else 0), ending
+    return {name: int(points) for name, points, *_ in table}
+
+
+async def play_and_check(names, connections, rng):
+    """Returns the lines of the game's ending, and each player's points."""
+    results = await asyncio.gather(*(play(*connection, rng) for connection in connections))
+    ending = results[0][1]
+    assert all(told == ending for _, told in results)
+    return ending, check_ending({name: dealt for name, (dealt, _) in zip(names, results)}, ending)
 
 
 async def play_game(number):
     names = [f"p{seat}" for seat in range(6 + number % 5)]
     connections = [await join(name, f"reef{number}") for name in names]
     connections[0][1].write(b"start\n")
+    await play_and_check(names, connections, random.Random(number))
+    for _, writer in connections:
+        writer.close()
+
+
+async def play_season(number):
+    """The first is the largest that there can be, with ten players and nine games."""
+    names, games = [f"p{seat}" for seat in range(10 - number % 5)], 9 - number % 8
+    connections = [await join(name, f"season{number}") for name in names]
+    connections[0][1].write(f"season {games}\n".encode())
     rng = random.Random(number)
-    results = await asyncio.gather(*(play(*connection, rng) for connection in connections))
-    assert all(ending == results[0][1] for _, ending in results)
-    check_ending({name: dealt for name, (dealt, _) in zip(names, results)}, results[0][1])
+    scores = {name: (0, 0) for name in names}  # the total, and how often the pair lasted
+    for game in range(1, games + 1):
+        ending, points = await play_and_check(names, connections, rng)
+        for name, (total, lasted) in scores.items():
+            scores[name] = (total + points[name], lasted + (points[name] > 0))
+        order = sorted(names, key=scores.get, reverse=True)
+        totals = ", ".join(f"{name} {scores[name][0]}" for name in order)
+        assert f"After game {game} of {games}: {totals}." in ending, (scores, ending)
+        if game < games:
+            assert ending[-1] == f"Game {game + 1} of {games} is next. Type: ready", ending
+            for _, writer in connections:
+                writer.write(b"ready\n")
+
+    best = max(scores.values())
+    champions = ", ".join(name for name in names if scores[name] == best)
+    assert ending[-3] == (f"Champion: {champions}." if best[0] else "Nobody wins the season."), ending
+    for _, writer in connections:
+        writer.close()
 
 
 async def main():
@@ -91,7 +127,8 @@ async def main():
         # This client asks for megabytes and reads none of it, which mustn't delay the games.
         with socket.create_connection(("127.0.0.1", PORT)) as deaf:
             deaf.sendall(b"join deaf\nstart 10\n" + b"look\n" * 10_000)
-            await asyncio.wait_for(asyncio.gather(*map(play_game, range(REEFS))), 50)
+            playing = [*map(play_game, range(REEFS)), *map(play_season, range(SEASONS))]
+            await asyncio.wait_for(asyncio.gather(*playing), 50)
     finally:
         server.terminate()
         code = await server.wait()
