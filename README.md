@@ -83,7 +83,7 @@ nobody is turned away or slowed for it, and `look` stays true.
 ## What's proved, and what's tested
 
 A proof covers the calls that return, unless it says that there's no panic. The proofs are about a
-game's state and what each player may know of it. The words that players are sent are only tested.
+game's or a season's state and what each player may know of it. The words that players are sent are only tested.
 
 **Links and scores**
 - Proved: Nobody is linked to more than one partner, and no link is undone during play. Two who reach
@@ -93,6 +93,20 @@ game's state and what each player may know of it. The words that players are sen
   have, so two who are each other's first choice always last. Only a lasting pair scores, both of them
   do, and the points follow the partner's place. Reaching that verdict never panics.
 - Only tested: that the ending reports the verdict, and the order in which the current pairs the loose.
+
+**Seasons**
+- Proved: A season starts with no points, and its results only change when one of its games ends. That
+  game's verdict is then added once, for every seat, whoever is there. The season ends after its last
+  game, and no sooner, unless its reef is dropped.
+- Proved: The standings list every seat once, with exactly the sum of its points, in the order given above.
+  The champions are exactly those who have points and whom nobody beats on total or, at an equal total, on
+  lasting pairs.
+- Proved: Each seat keeps its name for the whole season. In that time a seahorse only goes wild, or loses
+  its key, as a break ends while its player is away after a `quit`. Then it always does both.
+- Proved: `ready` is accepted just in a break, and makes only its sender ready. Nothing takes it back.
+- Only tested: that each game has a fresh deal, that the lines for the standings and the champion say what
+  was worked out, and that everyone is told who has gone wild. src/comeback.tests compares seasons with its
+  model too.
 
 **Rankings**
 - Proved: Each ranking holds every other seahorse exactly once. During a game, no ranking changes and
@@ -114,7 +128,7 @@ game's state and what each player may know of it. The words that players are sen
   depend on what was chosen. A morning leaves the game just the same whichever invitations weren't
   returned.
 - Only tested: that each player is sent their own view and nothing more, and that a wild seahorse acts
-  on its own. src/secrecy.tests plays random games twice, with other people's rankings, tastes, keys
+  on its own. src/secrecy.tests plays random single games twice, with other people's rankings, tastes, keys
   and unreturned choices changed, and one player has to be sent the same bytes in both. It only
   changes the wild seahorses' rankings until the first morning ends, since their moves follow from those.
 - Proved: The search that checks a deal judges the same number of pairings whatever the rankings are.
@@ -123,7 +137,8 @@ game's state and what each player may know of it. The words that players are sen
 
 **Who may move**
 - Proved: A move is only made for the seat that the sender's connection holds, or for a wild seahorse.
-  During a game, a seat only changes hands when its whole key is given or its player leaves.
+  During a game or a season, a seat only changes hands when its whole key is given, its player leaves, or
+  it goes wild.
   A disconnection or a `quit` gives up no other client's seat. A command has no effect if the message
   that closes its connection is already waiting to be sent.
 - Only tested: reading a line as a command, that each key is different and is shown only to its owner,
@@ -131,7 +146,7 @@ game's state and what each player may know of it. The words that players are sen
 
 **Coming and going**
 - Proved: A key gives back its seat. Leaving and rejoining change no choice and no deadline, unless the
-  turn ends, and only the clock ends a turn while nobody is there.
+  turn ends, and only the clock ends a turn while nobody is there. A break counts as a turn.
 - Proved: A change to a reef only drops that reef if nobody is there. The reef counts as abandoned just
   when nobody is there, and either nobody last left by being cut off or the last one left two minutes ago.
 - Checked each time: A game that's pushed out has nobody at it.
@@ -147,10 +162,12 @@ game's state and what each player may know of it. The words that players are sen
   within seven turns. No player can put off a turn's deadline, or end a turn while someone who is
   connected has yet to choose. While anyone is there, a turn is never kept open for people who have left.
   It ends when the reef finds that its time is up.
+- Proved: Those rules on deadlines and waiting hold for a break too. Nothing adds to the turns and breaks
+  that a season has left, which are at most 72, and there are fewer whenever time is up.
 - Only tested: that each reef is asked whether its time is up, that a lost connection is noticed, and
-  that wild seahorses' moves and the words for a turn never panic.
+  that wild seahorses' moves, a season's deals and totals, and the words for a turn never panic.
 
-Players who act at the same time are tested on a simulated network. test/play.py plays 40 games at
-once against the built server, and checks every score by itself. test/crowd.py checks that a server
-with little memory turns a crowd away, and that a game under way still finishes, even while the 100
-largest deserted games are kept.
+Players who act at the same time are tested on a simulated network. test/play.py plays 40 games and
+10 seasons at once against the built server, and checks every score, total and champion by itself.
+test/crowd.py checks that a server with little memory turns a crowd away, and that a game under way still
+finishes, even while the 100 largest deserted games or seasons are kept.

@@ -3,13 +3,15 @@
 import sha256
 import ./chance
 import ./command { Move, Name, refusal }
-import ./deal { PlayerCount, Seat, max_players, min_players }
+import ./deal { Deal, PlayerCount, Seat, max_players, min_players }
 import ./game { Choice, Game, turns_left }
 import ./harmony
 import ./links { keeps_links }
 import ./notices { Notices }
-import ./season { GameCount, Season }
-import ./stage { SlackWater, Stage }
+import ./season { GameCount, Season, adds_game }
+import ./stage {
+  SlackWater, Stage, ends_break, has_game_for, is_dealt_for, is_same_turn, keeps_season,
+}
 import ./story
 import ./view
 import ./wild
@@ -43,31 +45,51 @@ pub type Reef {
     if (old @stage) is :playing(was, _) and @stage is :playing(now, _) { carries_on(was, now) }
   }
   // A game is only put away once it's over, so it can't be dropped and then dealt again.
+  // In a season it's then counted, exactly once.
   claim every method {
-    if (old @stage) is :playing(was, _) and @stage is not :playing(_, _) {
-      any story.ending(ended, _) returned _ { ended.turn is :over and ended.deal == was.deal }
+    if (old @stage) is :playing(was, in_season) and @stage is not :playing(_, _) {
+      has_ended(was.deal, in_season, @stage)
     }
   }
-  // Each seat keeps its name and its key for the whole game, so a ranking always means the same
-  // seahorses.
+  // Nothing else changes a season's results, or ends it.
+  claim every method { keeps_season(old @stage, @stage) }
+  // Each seat keeps its name for the whole game or season, so a ranking or a total always means the
+  // same seahorses. A key lasts at least until a break ends.
   claim every method {
     if (old @stage) is not :gathering and @stage is not :gathering {
-      keeps_seats(old @members, @members)
+      keeps_seats(old @members, @members, ends_break(old @stage, @stage))
     }
   }
-  // In a game, a seat only changes hands when its key is used or its player leaves.
+  // A seat only changes hands when its key is used, its player leaves, or a break ends without
+  // them.
   claim every method except [rejoin, leave] {
-    if (old @stage) is not :gathering and @stage is not :gathering { @members == old @members }
+    if (old @stage) is not :gathering and @stage is not :gathering {
+      @members == seated_after(old @stage, @stage, old @members)
+    }
+  }
+  // Unless I quit, my seahorse doesn't go wild. `leave` claims that of itself.
+  claim every method except [leave] {
+    if (old @stage) is not :gathering and @stage is not :gathering {
+      every seat, was in old @members {
+        was.presence is :away(:quit) or @members[seat].key == was.key
+      }
+    }
+  }
+  // Only `ready` makes anyone ready, and nothing takes that back.
+  claim every method except [ready] {
+    if (old @stage) is :slack_water(_) and @stage is :slack_water(_) { @stage == old @stage }
   }
   // Nothing but a person's own move is ever chosen for them.
   claim every method except [play, choose] {
     before Reef.choose(reef, seat, _) { reef.is_held_by(seat, :wild) }
   }
-  // Nobody can put off the end of a turn.
+  // Nothing adds to the turns that a game or a season has left.
+  claim every method {
+    if (old @stage) is not :gathering { @stage.turns_to_go() <= (old @stage).turns_to_go() }
+  }
+  // Nobody can put off the end of a turn or a break.
   claim every pub method {
-    if (old @stage) is :playing(was, _) and @stage is :playing(now, _) and now.turn == was.turn {
-      @turn_ends == old @turn_ends
-    }
+    if is_same_turn(old @stage, @stage) { @turn_ends == old @turn_ends }
   }
   // Nor can they cut it short. It ends when its time is up, or someone is here and all who are here
   // have chosen.
@@ -82,10 +104,7 @@ pub type Reef {
   claim every pub method {
     if not (old self).is_stalled() { not @is_stalled() }
   }
-  claim if @stage is :playing(played, _) { played.turn is not :over }
-  claim if @stage is :playing(played, _) { played.deal.rankings.size == @members.size }
-  // Without a harmony to name, telling the ending would panic, and the game could never finish.
-  claim if @stage is :playing(played, _) { harmony.find(played.deal.rankings) is not none }
+  claim @stage.is_playable_by(@members.size)
   claim @members.all_distinct(member => member.name)
   claim every member in @members { (member.presence is :wild) == (member.key is none) }
 
@@ -96,22 +115,70 @@ spec fn carries_on(was: Game, now: Game) -> Bool {
     and was.steps.is_prefix_of(now.steps)
 }
 
-// Unless the turn has ended, the game is just as it was, with everyone's choices.
-spec fn keeps_choices(before: Stage, after: Stage) -> Bool {
-  if before is :playing(was, _) and after is :playing(now, _) and now.turn == was.turn {
-    now == was
-  } else {
-    true
+// The ending of the game that had this deal has been told. In a season, so have totals that add
+// just that game. A break then begins from those totals, unless it was the last game.
+spec fn has_ended(dealt: Deal, in_season: Season?, after: Stage) -> Bool {
+  any story.ending(ended, _) returned _ {
+    ended.turn is :over
+      and ended.deal == dealt
+      and if in_season is some(season) {
+        any story.totals(counted, _) returned _ {
+          adds_game(season, ended, counted)
+            and if after is :slack_water(slack) {
+              slack.season == counted
+            } else {
+              after is :gathering
+                and counted.results.size == counted.games
+                and story.crowning(counted) called
+            }
+        }
+      } else {
+        after is :gathering
+      }
   }
 }
 
-spec fn keeps_seats(before: [Member], after: [Member]) -> Bool {
-  after.size == before.size
-    and every seat, was in before { after[seat].name == was.name and after[seat].key == was.key }
+// This break has just begun, after one more game of the season.
+spec fn follows_game(in_season: Season?, slack: SlackWater) -> Bool {
+  in_season is some(season)
+    and slack.season.games == season.games
+    and slack.season.results.size == season.results.size + 1
+    and slack.ready.is_empty()
+}
+
+// Unless the turn has ended, the game or the break is just as it was, with everyone's choices.
+spec fn keeps_choices(before: Stage, after: Stage) -> Bool {
+  not is_same_turn(before, after) or after == before
+}
+
+spec fn keeps_seats(before: [Member], after: [Member], may_go_wild: Bool) -> Bool {
+  after.size == before.size and every seat, was in before {
+    after[seat].name == was.name
+      and (after[seat].key == was.key or (may_go_wild and after[seat].key is none))
+  }
+}
+
+// What becomes of `members` as a game or a season goes from one stage to another.
+spec fn seated_after(before: Stage, after: Stage, members: [Member]) -> [Member] {
+  if ends_break(before, after) { members.map(member => after_break(member)) } else { members }
+}
+
+spec fn after_break(member: Member) -> Member {
+  if member.presence is :away(:quit) {
+    Member { name: member.name, presence: :wild }
+  } else {
+    member
+  }
 }
 
 spec fn only_here(members: [Member]) -> [Member] {
   members.filter(member => member.presence is :here(_))
+}
+
+spec fn Reef.with_presence(self, seat: Seat, presence: Presence) -> [Member] {
+  require seat < @members.size
+
+  @members.with_item_at(seat, Member { ..@members[seat], presence })
 }
 
 spec fn Reef.is_held_by(self, seat: Seat, holder: Presence) -> Bool {
@@ -233,21 +300,21 @@ pub fn Reef.client_in(self, seat: Seat) -> ClientId? {
 
 // Gives the seat that has this key to `client`, in place of any client that had it.
 pub fn Reef.rejoin(edit self, client: ClientId, key: Str) {
-  // No other seat changes, unless the game ends, which gives up the seats of all who aren't here.
+  // No other seat changes, unless a break ends, or the reef gathers without those who aren't here.
   claim if @stage is not :gathering or (old @stage) is :gathering {
     any seat in 0..(old @members).size {
       (old self).is_key_to(seat, key)
-        and @members == (old @members).with_item_at(seat, Member {
-          ..(old @members)[seat],
-          presence: :here(client),
-        })
+        and @members
+          == seated_after(old @stage, @stage, (old self).with_presence(seat, :here(client)))
     }
   }
 
   // Even then, the client keeps this seat, and nobody gets another.
   claim any member in @members { member.key == key and member.presence == :here(client) }
   claim every member in @members {
-    (old @members).has(member) or (member.key == key and member.presence == :here(client))
+    (old @members).has(member)
+      or (member.key == key and member.presence == :here(client))
+      or (member.presence is :wild and ends_break(old @stage, @stage))
   }
 
   claim not @is_stalled()
@@ -269,10 +336,17 @@ pub fn Reef.leave(edit self, client: ClientId, departure: Departure) {
   claim if @stage is not :gathering {
     any seat in 0..(old @members).size {
       (old self).is_held_by(seat, :here(client))
-        and @members == (old @members).with_item_at(seat, Member {
-          ..(old @members)[seat],
-          presence: :away(departure),
-        })
+        and @members
+          == seated_after(old @stage, @stage, (old self).with_presence(seat, :away(departure)))
+    }
+  }
+
+  // Being cut off never turns a seahorse wild.
+  claim if @stage is not :gathering {
+    every seat, was in old @members {
+      was.presence is :away(:quit)
+        or (was.presence == :here(client) and departure is :quit)
+        or @members[seat].key == was.key
     }
   }
 
@@ -366,6 +440,16 @@ fn Reef.waiting_text(self) -> Text {
 // Begins a season of `games`, or else a single game. If `wanted` is more than have gathered, wild
 // seahorses make up the number.
 pub fn Reef.start(edit self, client: ClientId, wanted: PlayerCount?, games: GameCount? = none) {
+  // A season is as long as was asked for, and has no points from before.
+  claim if succeeds {
+    @stage is :playing(_, in_season)
+      and if in_season is some(season) {
+        games == season.games and season.results.is_empty()
+      } else {
+        games is none
+      }
+  }
+
   if @stage is not :gathering { fail refusal("The game has already begun.") }
   hint = games.map(count => "season {count}") else "start"
   players = (wanted else PlayerCount.of(@members.size)) else fail refusal(@gathering(hint))
@@ -382,6 +466,14 @@ pub fn Reef.start(edit self, client: ClientId, wanted: PlayerCount?, games: Game
 }
 
 fn Reef.begin_game(edit self, take in_season: Season?) {
+  proved require @stage is :gathering, has_game_for(in_season, @members.size)
+
+  claim @members == old @members
+  claim @stage is :playing(played, season)
+    and season == old in_season
+    and played.turn == :morning(1)
+  claim every seat, member in @members { member.presence is :wild or @stage.is_waiting_for(seat) }
+
   if in_season is some(season) { @tell_everyone("\n{story.game_heading(season)}") }
   @stage = :playing(Game(harmony.fair_deal(@members.size)), in_season)
   @begin_turn()
@@ -417,6 +509,17 @@ pub fn Reef.play(edit self, client: ClientId, move: Move) {
 }
 
 pub fn Reef.ready(edit self, client: ClientId) {
+  claim succeeds == ((old @stage) is :slack_water(_))
+
+  // The sender is then ready, and nobody else is any more or less so.
+  claim if @stage is :slack_water(_) {
+    any own in 0..@members.size {
+      @is_held_by(own, :here(client)) and every seat in 0..@members.size {
+        @stage.is_waiting_for(seat) == (seat != own and (old @stage).is_waiting_for(seat))
+      }
+    }
+  }
+
   seat = @seat_of(client)
   :slack_water(slack) = edit @stage else fail refusal("There's nothing to be ready for.")
   slack.ready.push_unique(seat)
@@ -443,6 +546,8 @@ fn Reef.begin_turn(edit self) {
     @stage is :playing(now, _) and now.turn == was.turn and every seat, member in @members {
       member.presence is :wild or now.is_waiting_for(seat) == was.is_waiting_for(seat)
     }
+  } else {
+    @stage == old @stage
   }
 
   @turn_ends = Clock.monotonic() + @turn_time
@@ -469,10 +574,8 @@ pub fn Reef.is_out_of_time(self) -> Bool {
 pub fn Reef.call_time(edit self) {
   claim if succeeds { Reef.is_out_of_time returned _ }
 
-  // Whoever is silent, the game then moves on.
-  claim if (old @stage) is :playing(was, _) and @stage is :playing(now, _) {
-    (turns_left(now.turn) < turns_left(was.turn)) == (Reef.is_out_of_time returned true)
-  }
+  // Whoever is silent, the game or the season then moves on.
+  claim (@stage.turns_to_go() < (old @stage).turns_to_go()) == (Reef.is_out_of_time returned true)
 
   if not @is_out_of_time() { return }
 
@@ -492,26 +595,38 @@ fn Reef.is_turn_ready(self) -> Bool {
 fn Reef.end_turns_that_are_ready(edit self) {
   claim not @is_stalled()
   claim keeps_choices(old @stage, @stage)
-  claim @members == old @members or @members == only_here(old @members)
-  claim if (old @stage) is :gathering or not (old self).has_someone_here() {
-    @stage == old @stage and @members == old @members
+  claim if @stage is :gathering and (old @stage) is not :gathering {
+    @members == only_here(old @members)
+  } else {
+    @members == seated_after(old @stage, @stage, old @members)
   }
 
-  claim if (old @stage) is :playing(was, _)
-      and @stage is :playing(now, _)
-      and now.turn == was.turn {
-    @turn_ends == old @turn_ends
-  }
+  claim if not (old self).is_stalled() { @stage == old @stage and @members == old @members }
+  claim if @stage is not :gathering and not @has_someone_here() { @stage == old @stage }
+  claim if is_same_turn(old @stage, @stage) { @turn_ends == old @turn_ends }
 
   while @is_turn_ready() {
-    invariant @members == old @members
-      or (@stage is :gathering and @members == only_here(old @members))
-    invariant if @stage is :playing(now, _) {
-      (old @stage) is :playing(was, _)
-        and carries_on(was, now)
-        and @members == old @members
-        and (turns_left(now.turn) < turns_left(was.turn)
-          or (now == was and @turn_ends == old @turn_ends))
+    invariant if @stage is :gathering and (old @stage) is not :gathering {
+      @members == only_here(old @members)
+    } else {
+      @members == seated_after(old @stage, @stage, old @members)
+    }
+
+    invariant keeps_season(old @stage, @stage)
+    invariant if (old @stage) is :playing(was, in_season) and @stage is not :playing(_, _) {
+      has_ended(was.deal, in_season, @stage)
+    }
+
+    invariant (@stage == old @stage and @turn_ends == old @turn_ends)
+      or ((old self).is_stalled()
+        and @stage.turns_to_go() < (old @stage).turns_to_go()
+        and not is_same_turn(old @stage, @stage))
+
+    // A new game or a break waits for everyone, so it goes no further than that.
+    invariant if (old @stage) is :playing(was, _) and @stage is :playing(now, _) {
+      carries_on(was, now)
+    } else {
+      @stage == old @stage or not @is_stalled()
     }
 
     @end_turn()
@@ -519,9 +634,11 @@ fn Reef.end_turns_that_are_ready(edit self) {
 }
 
 fn Reef.end_turn(edit self) {
-  claim if (old @stage) is :playing(was, _) and @stage is :playing(now, _) {
-    turns_left(now.turn) < turns_left(was.turn)
-  }
+  claim @stage.turns_to_go() < (old @stage).turns_to_go() and not is_same_turn(old @stage, @stage)
+  claim if @stage is :gathering { @members == only_here(old @members) }
+
+  // A new game or a break waits for everyone who is here.
+  claim if (old @stage) is :slack_water(_) or @stage is :slack_water(_) { not @is_stalled() }
 
   match replace(edit @stage, :gathering) {
     :gathering => panic("a game or a season is under way")
@@ -535,7 +652,15 @@ fn Reef.end_turn(edit self) {
 
 // This doesn't go through `announce`, since nobody may miss it and it happens once to a seat.
 fn Reef.turn_quitters_wild(edit self) {
+  proved require @stage is :gathering
+
+  claim @members == (old @members).map(member => after_break(member))
+
   for seat in 0..@members.size {
+    invariant @members.size == (old @members).size and every at, was in old @members {
+      @members[at] == if at < seat { after_break(was) } else { was }
+    }
+
     if @members[seat].presence is not :away(:quit) { continue }
     @members[seat] = Member { name: @members[seat].name, presence: :wild }
     @tell_everyone("{@members[seat].name} has gone wild.")
@@ -543,6 +668,19 @@ fn Reef.turn_quitters_wild(edit self) {
 }
 
 fn Reef.play_turn(edit self, before: Game, take in_season: Season?) {
+  proved require @stage is :gathering, before.turn is not :over
+  proved require is_dealt_for(before, @members.size), has_game_for(in_season, @members.size)
+
+  claim @members == if @stage is :gathering { only_here(old @members) } else { old @members }
+  claim if @stage is :playing(now, season) {
+    carries_on(before, now)
+      and turns_left(now.turn) < turns_left(before.turn)
+      and season == old in_season
+  }
+
+  claim @stage is :playing(_, _) or has_ended(before.deal, old in_season, @stage)
+  claim if @stage is :slack_water(slack) { follows_game(old in_season, slack) }
+
   var after = copy before
   after.end_turn()
 
@@ -558,7 +696,14 @@ fn Reef.play_turn(edit self, before: Game, take in_season: Season?) {
 }
 
 fn Reef.end_game(edit self, finished: Game, take in_season: Season?) {
-  proved require finished.turn is :over
+  proved require @stage is :gathering,
+    finished.turn is :over,
+    has_game_for(in_season, @members.size)
+
+  claim @members == if @stage is :gathering { only_here(old @members) } else { old @members }
+  claim has_ended(finished.deal, old in_season, @stage)
+  claim @stage is not :playing(_, _)
+  claim if @stage is :slack_water(slack) { follows_game(old in_season, slack) }
 
   names = @names()
   ending = story.ending(finished, names)

@@ -84,6 +84,9 @@ pub fn all_outcomes(rankings: [List<Seat>], links: Links) -> List<Outcome> {
   require links.partners.size == rankings.size
   proved require are_complete(rankings)
 
+  claim result.size == rankings.size
+  claim every seat, judged in result { judged == outcome(rankings, links, seat) }
+
   List.filled_by(rankings.size, seat => outcome(rankings, links, seat))
 }
 
