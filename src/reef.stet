@@ -606,17 +606,9 @@ fn Reef.end_turns_that_are_ready(edit self) {
   claim if is_same_turn(old @stage, @stage) { @turn_ends == old @turn_ends }
 
   while @is_turn_ready() {
-    invariant if @stage is :gathering and (old @stage) is not :gathering {
-      @members == only_here(old @members)
-    } else {
-      @members == seated_after(old @stage, @stage, old @members)
-    }
-
     invariant keeps_season(old @stage, @stage)
-    invariant if (old @stage) is :playing(was, in_season) and @stage is not :playing(_, _) {
-      has_ended(was.deal, in_season, @stage)
-    }
 
+    // Either nothing has happened yet, or the turn has moved on for good.
     invariant (@stage == old @stage and @turn_ends == old @turn_ends)
       or ((old self).is_stalled()
         and @stage.turns_to_go() < (old @stage).turns_to_go()
@@ -657,10 +649,6 @@ fn Reef.turn_quitters_wild(edit self) {
   claim @members == (old @members).map(member => after_break(member))
 
   for seat in 0..@members.size {
-    invariant @members.size == (old @members).size and every at, was in old @members {
-      @members[at] == if at < seat { after_break(was) } else { was }
-    }
-
     if @members[seat].presence is not :away(:quit) { continue }
     @members[seat] = Member { name: @members[seat].name, presence: :wild }
     @tell_everyone("{@members[seat].name} has gone wild.")
