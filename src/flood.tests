@@ -94,7 +94,10 @@ fn World.pester(edit self, who: Who, act: Act) {
         expect ask(client, line) != ""
       }
 
-      if @has_started { expect ask(client, "start 6").starts_with("!") }
+      expect ask(client, "ready").starts_with("!")
+      if @has_started {
+        for line in ["start 6", "season 2 6"] { expect ask(client, line).starts_with("!") }
+      }
     }
   }
 }

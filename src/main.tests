@@ -633,7 +633,9 @@ test "in a break, people can only get ready, and that stands through a drop" wit
     }
 
     waiting = "Waiting for bo, cy, di, ed, flo.\n"
+    _ = receive("bo")
     expect send("ann", "ready\nready") == "Ready. {waiting}".repeat(2)
+    expect receive("bo") == ""
     close("ann")
     wait(30s)
     caught_up = ending.replace("(120 seconds", "(89 seconds") + waiting
