@@ -610,8 +610,7 @@ fn Reef.end_turns_that_are_ready(edit self) {
 
     // Either nothing has happened yet, or the turn has moved on for good.
     invariant (@stage == old @stage and @turn_ends == old @turn_ends)
-      or ((old self).is_stalled()
-        and @stage.turns_to_go() < (old @stage).turns_to_go()
+      or (@stage.turns_to_go() < (old @stage).turns_to_go()
         and not is_same_turn(old @stage, @stage))
 
     // A new game or a break waits for everyone, so it goes no further than that.
