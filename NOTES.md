@@ -1,7 +1,10 @@
 # Notes
 
 ## Open questions about the spec
-None.
+- Should everyone hear a repeated `hurry`? The ticket tells everyone of each one, but then one player
+  could bury the others in lines, which an earlier ticket called a fault, and get a slow reader cut off.
+  For now, everyone hears each person's first `hurry` of a turn or a break, and a repeat is answered to
+  its sender alone. A repeat never changes the time left.
 
 ## Rules that must always hold
 1. Nobody is linked to more than one partner at a time.
@@ -14,10 +17,12 @@ None.
 7. Nobody can stop my game or my season from finishing, even by going silent or dropping out.
 8. If I'm cut off and use my key within two minutes, I get my seat, ranking and choice back, unless the
    game has ended or been pushed out. In a season, my seat and total are kept from game to game.
-9. Nobody can put off the end of a turn or a break, even by leaving and coming back.
+9. Nobody can put off the end of a turn or a break, even by leaving and coming back, or by `hurry`.
 10. `look` never shows another player's choice.
 11. My total is always exactly the sum of my points in this season's finished games, however I come
     and go.
+12. My time is never cut short without my being told, if I'm there, and the seconds that I'm told are true.
+13. A `hurry` never makes, changes or shows anyone's choice.
 
 ## Other rules that a player would notice
 - A name is 1 to 16 ASCII letters or digits, and is unique at its reef. Capitals are ignored.
@@ -30,6 +35,10 @@ None.
 - After a season's first game, `look` and `rejoin` show the latest standings just before the dances.
   In a break they show the last ending, the standings, the time left and who isn't ready.
 - `ready` can't be taken back. It stands through a drop or a `quit`, until that break ends.
+- A `hurry` with 20 seconds or less to go leaves the deadline alone, and tells the seconds that are really
+  left. Like `look`, it rounds them up, and says "1 second".
+- A `hurry` stands if its sender leaves, or if people come back and fewer than half are then done.
+- A `hurry` is told outside the limit on comings and goings, and doesn't count toward it.
 - The whole reef sees who danced, and one thing that each dancer wants. Only the two dancers feel roughly
   how the other ranks them.
 - The wish that a dance shows comes with its place among the dancer's three wishes.
