@@ -21,6 +21,7 @@ pub type Command =
   | season(games: GameCount, players: PlayerCount?)
   | play(Move)
   | ready
+  | hurry
   | look
   | help
   | quit
@@ -51,6 +52,7 @@ pub fn parse(line: [u8]) -> Command? {
     ["link", ..] => fail refusal("Type: link NAME")
     ["rest"] => :play(:rest)
     ["ready"] => :ready
+    ["hurry"] => :hurry
     ["look"] => :look
     ["help"] => :help
     ["quit"] => :quit

@@ -17,6 +17,7 @@ import ./view
 import ./wild
 
 const deserted_time = 2m  // how long a game is kept with nobody there
+const hurried_time = 20s  // the most that a turn has left after a `hurry`
 
 pub type ClientId = distinct Int
 pub data Letter { to: ClientId, text: Text }
@@ -89,10 +90,13 @@ pub type Reef {
   }
   // Nobody can put off the end of a turn or a break.
   claim every pub method {
+    if is_same_turn(old @stage, @stage) { @turn_ends <= old @turn_ends }
+  }
+  // Only `hurry` brings it forward.
+  claim every pub method except [hurry] {
     if is_same_turn(old @stage, @stage) { @turn_ends == old @turn_ends }
   }
-  // Nor can they cut it short. It ends when its time is up, or someone is here and all who are here
-  // have chosen.
+  // A turn only ends when its time is up, or someone is here and all who are here have chosen.
   claim every method except [call_time] {
     before Reef.end_turn(reef) {
       reef.has_someone_here() and not reef.is_waiting_for_someone()
@@ -407,9 +411,12 @@ fn Reef.current_game(self) -> read Game {
   played
 }
 
+fn Reef.seconds_left(self, now: MonotonicTime) -> Int {
+  max((@turn_ends - now).ms().ceil_div(1000), 0)
+}
+
 fn Reef.briefing(self, seat: Seat) -> Text {
-  seconds_left = max((@turn_ends - Clock.monotonic()).ms().ceil_div(1000), 0)
-  time_left = "({seconds_left.with_noun("second", "seconds")} left)"
+  time_left = "({story.time_left(@seconds_left(Clock.monotonic()))})"
   if @stage is :slack_water(slack) {
     return "\n{story.break_heading}  {time_left}\n{story.break_prompt(slack.season)}"
   }
@@ -525,6 +532,24 @@ pub fn Reef.ready(edit self, client: ClientId) {
   slack.ready.push_unique(seat)
   if @awaited().size > 0 { @tell(seat, "Ready. {@waiting_text()}") }
   @end_turns_that_are_ready()
+}
+
+// Leaves those who have yet to choose at most `hurried_time` to do so.
+pub fn Reef.hurry(edit self, client: ClientId) {
+  if @stage is :gathering { fail refusal("There's nobody to hurry.") }
+
+  seat = @seat_of(client)
+  if @stage.is_waiting_for(seat) { fail refusal("The others are waiting for you.") }
+
+  awaited = @awaited()
+  people_here = @members.count(member => member.presence is :here(_))
+  if 2 * awaited.size > people_here { fail refusal("Too many are still thinking.") }
+
+  now = Clock.monotonic()
+  @turn_ends = min(@turn_ends, now + hurried_time)
+
+  // This doesn't go through `announce`, since nobody may miss that their time was cut short.
+  @tell_everyone(story.hurry_call(@members[seat].name, @seconds_left(now), awaited))
 }
 
 fn Reef.seat_named(self, name: Name) -> Seat {

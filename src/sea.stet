@@ -137,6 +137,7 @@ pub fn Sea.run(edit self, edit tx: Tx, client: ClientId, command: Command) {
     }
     :play(move) => @change_reef(edit tx, @reef_of(client), (edit reef) => reef.play(client, move))
     :ready => @change_reef(edit tx, @reef_of(client), (edit reef) => reef.ready(client))
+    :hurry => @change_reef(edit tx, @reef_of(client), (edit reef) => reef.hurry(client))
     :look => @change_reef(edit tx, @reef_of(client), (edit reef) => reef.look(client))
     :help => @tell(edit tx, client, words.help)
     :quit => {

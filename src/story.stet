@@ -18,6 +18,12 @@ pub fn heading(turn: Turn) -> Text {
   }
 }
 
+pub fn time_left(seconds: Int) -> Text { "{seconds.with_noun("second", "seconds")} left" }
+
+pub fn hurry_call(sender: Name, seconds: Int, awaited: [Name]) -> Text {
+  "{sender} says hurry! {time_left(seconds)} for {awaited.join(", ")}."
+}
+
 // What the player knows of each seahorse, as a table in the order of their ranking.
 pub fn standing(seen: View, names: [Name]) -> Text {
   var rows: List<List<Text>> = [["", "seahorse", "looks", "is known to want", "toward you"]]
