@@ -24,10 +24,16 @@ type Times = Int where 1 <= it <= 20
 type Seconds = Int where 1 <= it <= 61
 
 // Each of a pest's acts begins by coming to the reef, if it isn't there.
-type Act = take_over | drop | quit | chatter
+type Act = take_over | drop | quit | chatter | hurry
 type Step = pester(Who, Act, Times) | pester_elsewhere | start | wait(Seconds)
 
-data Pest { name: Text, client: ClientId? = none, rejoin: Text? = none }
+data Pest {
+  name: Text,
+  client: ClientId? = none,
+  rejoin: Text? = none,
+  has_chosen: Bool = false,
+  has_hurried: Bool = false,
+}
 
 // `announced` has the second at which ann was told of each coming or going.
 data World {
@@ -96,10 +102,26 @@ fn World.pester(edit self, who: Who, act: Act) {
 
       expect ask(client, "ready").starts_with("!")
       if @has_started {
+        @pests[who].has_chosen = true
         for line in ["start 6", "season 2 6"] { expect ask(client, line).starts_with("!") }
       }
     }
+    :hurry => @hurry(who, client)
   }
+}
+
+// Ann never chooses, so a hurry needs every pest who is there to have chosen. Nothing here ends the
+// turn, even when its time is up.
+fn World.hurry(edit self, who: Who, client: ClientId) {
+  told = ask(client, "hurry")
+  if @pests.any(pest => pest.client is not none and not pest.has_chosen) {
+    expect told.starts_with("!") and receive(@ann) == ""
+    return
+  }
+
+  expect told.starts_with("{@pests[who].name} says hurry! ") and told.ends_with(" left for ann.\n")
+  expect receive(@ann) == if @pests[who].has_hurried { "" } else { told }
+  @pests[who].has_hurried = true
 }
 
 fn World.apply(edit self, step: Step) {
@@ -167,4 +189,16 @@ test "a notice still counts when it's just 60 seconds old, however busy other re
   world.apply(:wait(60))
   world.apply(:pester(0, :drop, 1))
   expect world.announced.size == 30
+}
+
+test "each of 2,000 hurries is answered, and the others hear one from each pest, outside the limit" {
+  var world = World()
+  world.apply(:start)
+  for who in 0..2 { world.apply(:pester(who, :chatter, 1)) }
+  if each(true, false) { world.apply(:pester(0, :drop, 20)) }
+  for at in 0..2000 {
+    world.pester(at % 2, if at % 100 == 99 { :take_over } else { :hurry })
+  }
+
+  expect world.pests.all(pest => pest.has_hurried)
 }

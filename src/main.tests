@@ -913,3 +913,22 @@ test "a late hurry, or a second one, tells the true seconds and doesn't put off 
     expect receive("flo").starts_with("Time is up for flo.\n")
   })
 }
+
+test "when several hurry at once, and twice over, the others hear each of them once in every turn"
+    with scenarios {
+  with_server(() => {
+    start_game()
+    for morning in 2..=3 {
+      for name in six[..5] { _ = send(name, "rest") }
+      _ = simulate(only: [], () => tasks.map_index(5, i => send(six[i], "hurry\nhurry")))
+      wait(5s)
+      calls = receive("flo").lines().map(line => Text(line))
+      expect calls[0].ends_with(" says hurry! 20 seconds left for flo.")
+      expect calls.map(call => Text(call.cut_text(" says hurry! ").0)).sorted().join(" ")
+        == "ann bo cy di ed"
+
+      wait(16s)
+      expect receive("flo").contains("Morning {morning} of 4")
+    }
+  })
+}

@@ -38,6 +38,7 @@ pub type Reef {
   stage: Stage = :gathering,
   turn_ends: MonotonicTime = MonotonicTime.distant_past(),  // not used while gathering
   last_left: MonotonicTime = MonotonicTime.distant_past(),  // only used while it's deserted
+  hurriers: List<Seat> = [],  // those who have said `hurry` in this turn
   notices: Notices = Notices(),
   letters: List<Letter> = [],
 }
@@ -546,10 +547,16 @@ pub fn Reef.hurry(edit self, client: ClientId) {
   if 2 * awaited.size > people_here { fail refusal("Too many are still thinking.") }
 
   now = Clock.monotonic()
-  @turn_ends = min(@turn_ends, now + hurried_time)
+  cuts_time = now + hurried_time < @turn_ends
+  if cuts_time { @turn_ends = now + hurried_time }
+  call = story.hurry_call(@members[seat].name, @seconds_left(now), awaited)
+
+  // A repeat has no news for the others, and could bury them in lines.
+  if @hurriers.has(seat) and not cuts_time { return @tell(seat, call) }
 
   // This doesn't go through `announce`, since nobody may miss that their time was cut short.
-  @tell_everyone(story.hurry_call(@members[seat].name, @seconds_left(now), awaited))
+  @hurriers.push_unique(seat)
+  @tell_everyone(call)
 }
 
 fn Reef.seat_named(self, name: Name) -> Seat {
@@ -576,6 +583,7 @@ fn Reef.begin_turn(edit self) {
   }
 
   @turn_ends = Clock.monotonic() + @turn_time
+  @hurriers.clear()
   for seat in 0..@members.size {
     if @members[seat].presence is not :wild {
       @tell(seat, @briefing(seat))
