@@ -1,9 +1,10 @@
-// Three people come and go at random while the clock runs. After each step, the server has to agree
-// with a plain model of whose key works, which turn it is, who has chosen, and a season's totals.
+// Three people come, go and hurry each other at random while the clock runs. After each step, the
+// server has to agree with a plain model of whose key works, which turn it is, who has chosen, and
+// a season's totals.
 import clock { FakeRandom }
 import codec
 import tasks
-import ./clients { ask, connect, disconnect }
+import ./clients { ask, connect, disconnect, receive }
 import ./reef { ClientId }
 import ./sea { Shared }
 
@@ -30,7 +31,7 @@ table Pause | seconds: Int {
 }
 
 // To choose is to rest, or in a break to get ready.
-type Step = choose(Who) | drop(Who) | quit(Who) | rejoin(Who) | all_drop | wait(Pause)
+type Step = choose(Who) | hurry(Who) | drop(Who) | quit(Who) | rejoin(Who) | all_drop | wait(Pause)
 type Presence = here | cut_off | quit | wild
 
 data Person { presence: Presence = :here, has_chosen: Bool = false }
@@ -43,6 +44,7 @@ data Model {
   now: Int = 0,
   turn: Int = 0,
   deadline: Int,
+  hurriers: Set<Who> = Set(),
   last_left: Int = 0,
   is_dropped: Bool = false,
 }
@@ -57,6 +59,26 @@ fn Model.games_finished(self) -> Int { (@turn + 1) / turns.size }
 
 fn Model.is_awaited(self, who: Who) -> Bool { @people[who] == Person {} }
 
+fn Model.awaited(self) -> Text {
+  [0, 1, 2].filter(who => @is_awaited(who)).map(who => "p{who}").join(", ")
+}
+
+fn Model.seconds_left(self) -> Int { (@deadline - @now).ceil_div(1000) }
+
+// Returns what the sender is told, and what everyone else who is there is told.
+fn Model.hurry(edit self, who: Who) -> (Text, Text) {
+  if not @people[who].has_chosen { return ("! The others are waiting for you.\n", "") }
+
+  there = @people.filter(person => person.presence is :here)
+  done = there.count(person => person.has_chosen)
+  if done < there.size - done { return ("! Too many are still thinking.\n", "") }
+
+  @deadline = min(@deadline, @now + 20_000)
+  seconds = @seconds_left().with_noun("second", "seconds")
+  call = "p{who} says hurry! {seconds} left for {@awaited()}.\n"
+  (call, if @hurriers.add(who) { call } else { "" })
+}
+
 fn Model.end_turn(edit self, at: Int) {
   if @is_in_break() {
     for edit person in @people {
@@ -66,6 +88,7 @@ fn Model.end_turn(edit self, at: Int) {
 
   @turn += 1
   @deadline = at + @turn_time
+  @hurriers = Set()
   for edit person in @people { person.has_chosen = false }
 }
 
@@ -167,6 +190,16 @@ fn World.leave(edit self, who: Who, presence: Presence) {
   @model.leave(who, presence)
 }
 
+fn World.hurry(edit self, who: Who) {
+  if not @is_here(who) { return }
+  others = [0, 1, 2].filter(other => other != who and @is_here(other))
+  for other in others { _ = receive(@clients[other]) }
+
+  (answer, news) = @model.hurry(who)
+  expect ask(@clients[who], "hurry") == answer
+  for other in others { expect receive(@clients[other]) == news }
+}
+
 fn World.apply(edit self, step: Step) {
   match step {
     :choose(who) => {
@@ -176,6 +209,7 @@ fn World.apply(edit self, step: Step) {
       @model.people[who].has_chosen = true
       @model.end_turn_if_ready()
     }
+    :hurry(who) => @hurry(who)
     :drop(who) => @leave(who, :cut_off)
     :quit(who) => @leave(who, :quit)
     :all_drop => {
@@ -212,14 +246,13 @@ fn World.apply(edit self, step: Step) {
 fn World.expect_same_game(edit self) {
   expect ask(connect(), "join stranger").starts_with("! A game is under way")
 
-  seconds_left = (@model.deadline - @model.now).ceil_div(1000)
-  awaited = [0, 1, 2].filter(who => @model.is_awaited(who)).map(who => "p{who}")
+  seconds_left = @model.seconds_left()
   for who in 0..3 {
     if not @is_here(who) { continue }
     told = ask(@clients[who], "look")
     expect told.contains("{turns[@model.turn % turns.size]} ~~~  ({seconds_left} second")
     @expect_caught_up(who, told)
-    expect told.ends_with("\nWaiting for {awaited.join(", ")}.\n")
+    expect told.ends_with("\nWaiting for {@model.awaited()}.\n")
   }
 
   // Whoever is away, only a wild seahorse's moves are made for it.
@@ -292,4 +325,29 @@ test "a deserted season outlasts its games and breaks, and only whoever last qui
     :wait(:minute),
   ]
   tasks.cancel_when(() => play(3, :quick, steps), sea.keep_time)
+}
+
+test "a hurry stands when its sender leaves, the reef is deserted, or the undecided come back"
+    with Shared = sea.new(600s), Random = FakeRandom { seed: 1 } {
+  opening = List.filled_by(3 * each(0..=7), at => Step.choose(at % 3))
+  steps: List<Step> = [
+    :drop(2),
+    :choose(0),
+    :hurry(0),
+    :rejoin(2),
+    :hurry(0),
+    :wait(:short),
+    :choose(1),
+    :hurry(1),
+    :hurry(0),
+    :drop(0),
+    :drop(1),
+    :drop(2),
+    :wait(:short),
+    :rejoin(0),
+    :rejoin(1),
+    :choose(0),
+    :hurry(0),
+  ]
+  tasks.cancel_when(() => play(2, :slow, opening + steps), sea.keep_time)
 }

@@ -27,6 +27,7 @@ type Act =
   | link(Pick)
   | rest
   | ready
+  | hurry
   | look
   | drop
   | rejoin
@@ -80,6 +81,7 @@ test "whatever players do, rankings stay put and nothing is left behind" (steps:
       :link(other) => :play(:link(player.pick(other)))
       :rest => :play(:rest)
       :ready => :ready
+      :hurry => :hurry
       :look => :look
       :rejoin => :rejoin("lagoon", player.key)
       :drop => {

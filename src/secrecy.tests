@@ -23,7 +23,14 @@ data Setup {
   luck: u64,              // decides the wild seahorses' names and moves
 }
 
-type Event = move(Seat, Choice) | line(Seat, Text) | drop(Seat) | rejoin(Seat) | time_up | nothing
+type Event =
+  | move(Seat, Choice)
+  | line(Seat, Text)
+  | hurry(Seat)
+  | drop(Seat)
+  | rejoin(Seat)
+  | time_up
+  | nothing
 
 // `heard` has an item for each event, with all that the spy and a passer-by were then sent.
 data World {
@@ -80,6 +87,7 @@ fn World.apply(edit self, event: Event) -> Bool {
   match event {
     :move(seat, choice) => talk.type_line(@clients[seat], @line_for(choice))
     :line(seat, line) => talk.type_line(@clients[seat], line)
+    :hurry(seat) => talk.type_line(@clients[seat], "hurry")
     :drop(seat) => {
       disconnect(@clients[seat])
       @clients[seat] = connect()
@@ -132,13 +140,14 @@ fn random_event(setup: Setup, turn: Turn, edit rng: random.Rng) -> Event {
 
   invitation: Choice = :invite(picks, Dance.all[rng.below(3)])
   is_morning = turn is :morning(_)
-  match rng.below(24) {
+  match rng.below(27) {
     0 => :time_up
     1 if seat != setup.spy => :drop(seat)
     1..=3 => :rejoin(seat)
     4 => :line(seat, rng.choice(["look", "start", "link nobody", "dance"]) else "")
     5 => :move(seat, :rest)
     6 => :move(seat, if is_morning { :reach(picks[0]) } else { invitation })
+    7..=9 => :hurry(seat)
     else => :move(seat, if is_morning { invitation } else { :reach(picks[0]) })
   }
 }
