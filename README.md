@@ -33,6 +33,7 @@ seahorses will play with you:
 | `invite NAME... to DANCE` | Invites up to two to dance, or three in a game of nine or ten. |
 | `link NAME` | Reaches for a tail, on the last morning. |
 | `rest` | Does nothing this turn. |
+| `hurry` | Gives those who have yet to choose 20 seconds, in any morning, wave or break. |
 | `rejoin REEF KEY` | Takes your seat back if you were cut off. You get the key when you join. |
 | `look` | Shows your ranking, what you know of each seahorse, every dance so far, and what you've chosen in this turn. In a season it shows the standings too. A rejoin shows the same. |
 | `help`, `quit` | Explains the game, or leaves. |
@@ -49,6 +50,18 @@ seahorses will play with you:
    you score 1 point for your last choice, and 1 more for each place above that.
 
 A turn ends once everyone has chosen, or its time is up.
+
+### Hurrying a dawdler
+
+You're done when the turn isn't waiting for you, because you've chosen, you're ready or you're linked.
+Once you're done, and so are at least half of the people who are there, counting you, you can type
+`hurry`. Wild seahorses and people who are away don't count. Everyone there is told:
+
+    ann says hurry! 20 seconds left for di, ed, flo.
+
+Choices can be made and changed until the turn ends, and the next one gets its full time. A `hurry` never
+adds time, so with under 20 seconds to go it tells what's really left. If you repeat it in the same turn,
+only you are told.
 
 ### Seasons
 

@@ -932,3 +932,10 @@ test "when several hurry at once, and twice over, the others hear each of them o
     }
   })
 }
+
+test "the help explains hurry" with scenarios {
+  with_server(() => {
+    line = send("ann", "help").lines().first_where(line => line.starts_with("  hurry "))
+    expect line is some(text) and text.contains("20 seconds")
+  })
+}

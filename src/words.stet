@@ -26,6 +26,7 @@ pub const help = """
     invite NAME... to DANCE  flash shows the color you want, sway the rhythm, circle the perch
     link NAME                reach for a tail, on the last morning
     rest                     do nothing this turn
+    hurry                    once you and half of those here are done, give the others 20 seconds
     look                     see your ranking, what you know, the dances so far and your choice
     quit                     swim away
   """

@@ -7,6 +7,7 @@ import os
 import random
 import re
 import socket
+import time
 
 REEFS = 40
 SEASONS = 10
@@ -118,6 +119,34 @@ async def play_season(number):
         writer.close()
 
 
+async def hurry_dawdlers():
+    """Half of the largest table hurries the other half, 10,000 times over."""
+    names = [f"seahorsenumber{seat:02}" for seat in range(10)]
+    connections = [await join(name, "hurried") for name in names]
+    connections[0][1].write(b"start\n")
+    for reader, _ in connections:
+        await read_until(reader, "A flash")
+    for reader, writer in connections[:5]:
+        writer.write(b"rest\n")
+        await read_until(reader, "Chosen")
+
+    hurried = time.monotonic()
+    reader, writer = connections[0]
+    for _ in range(100):
+        writer.write(b"hurry\n" * 100)
+        for _ in range(100):
+            await read_until(reader, f"{names[0]} says hurry! ")
+
+    dawdlers = ", ".join(names[5:])
+    for reader, _ in connections[1:]:
+        assert await read_until(reader, "Time is up") == [
+            f"{names[0]} says hurry! 20 seconds left for {dawdlers}.", f"Time is up for {dawdlers}."]
+        assert time.monotonic() - hurried >= 20
+        assert (await read_until(reader, "~~~ Morning 2"))[-1].endswith("(120 seconds left)")
+    for _, writer in connections:
+        writer.close()
+
+
 async def main():
     server = await asyncio.create_subprocess_exec(
         os.environ["PROGRAM"], "--listen", f"127.0.0.1:{PORT}", stdout=asyncio.subprocess.PIPE)
@@ -128,7 +157,7 @@ async def main():
         with socket.create_connection(("127.0.0.1", PORT)) as deaf:
             deaf.sendall(b"join deaf\nstart 10\n" + b"look\n" * 10_000)
             playing = [*map(play_game, range(REEFS)), *map(play_season, range(SEASONS))]
-            await asyncio.wait_for(asyncio.gather(*playing), 50)
+            await asyncio.wait_for(asyncio.gather(*playing, hurry_dawdlers()), 50)
     finally:
         server.terminate()
         code = await server.wait()
