@@ -168,11 +168,22 @@ game's or a season's state and what each player may know of it. The words that p
 - Proved: A reef's limit on notices lets at most 30 through in any 60 seconds. It only holds one back if the
   last 30 came within that time, and then doesn't count it.
 - Only tested: that every coming and going goes through that limit, and that a pest's other commands send
-  a waiting player nothing (src/flood.tests).
+  a waiting player nothing, but for one `hurry` in a turn (src/flood.tests).
+
+**Hurrying**
+- Proved: `hurry` is accepted exactly when a game or a season is under way, and its sender and at least half
+  of the people who are there are done. It leaves 20 seconds, unless there were fewer. A refused one
+  changes nothing.
+- Proved: Nothing else brings a deadline forward. When a `hurry` does, the reef writes a line to everyone
+  who is there, and the seconds that it's written from are those that are left, rounded up.
+- Proved: A `hurry` makes or changes no choice, and touches nobody's seat.
+- Only tested: that line's words and names, that it's delivered, that it shows nobody's choice
+  (src/secrecy.tests), which refusal is given, and who hears a `hurry` that cuts no time.
+  src/comeback.tests compares random hurries with its model.
 
 **Finishing**
 - Proved: Whatever was or wasn't chosen, playing a turn never panics and moves the game on, so it's over
-  within seven turns. No player can put off a turn's deadline, or end a turn while someone who is
+  within seven turns. No player can put off a turn's deadline, or end a turn before it while someone who is
   connected has yet to choose. While anyone is there, a turn is never kept open for people who have left.
   It ends when the reef finds that its time is up.
 - Proved: Those rules on deadlines and waiting hold for a break too. Nothing adds to the turns and breaks

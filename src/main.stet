@@ -14,6 +14,7 @@ import ./talk
 claim never uses Game.choose except [Reef.choose]
 claim never uses Reef.play except [Sea.run]
 claim never uses Reef.ready except [Sea.run]
+claim never uses Reef.hurry except [Sea.run]
 claim never uses Reef.rejoin except [Sea.run]
 claim never uses Reef.leave except [Sea.run, Sea.disconnect]
 claim never uses Sea.run except [talk.handle_connection]

@@ -198,6 +198,28 @@ spec fn Reef.has_someone_here(self) -> Bool {
   any member in @members { member.presence is :here(_) }
 }
 
+spec fn Reef.count_done(self) -> Int {
+  range_list(0, @members.size)
+    .count(seat => @members[seat].presence is :here(_) and not @stage.is_waiting_for(seat))
+}
+
+spec fn all_say(letters: [Letter], text: Str) -> Bool {
+  every letter in letters { letter.text == text }
+}
+
+spec fn reach_all_here(letters: [Letter], members: [Member]) -> Bool {
+  every member in members {
+    if member.presence is :here(client) {
+      any letter in letters { letter.to == client }
+    }
+  }
+}
+
+// Less than a millisecond doesn't count.
+spec fn is_rounded_up(left: Duration, seconds: Int) -> Bool {
+  if left < 1ms { seconds == 0 } else { 1000 * (seconds - 1) < left.ms() <= 1000 * seconds }
+}
+
 // Someone is here, but the turn is still open though none of them has anything to choose.
 spec fn Reef.is_stalled(self) -> Bool {
   @stage is not :gathering and @has_someone_here() and not @is_waiting_for_someone()
@@ -255,7 +277,17 @@ fn Reef.tell(edit self, seat: Seat, take text: Text) {
 }
 
 fn Reef.tell_everyone(edit self, text: Str) {
-  for seat in 0..@members.size { @tell(seat, text) }
+  claim (old @letters).is_prefix_of(@letters)
+  claim all_say(@letters[(old @letters).size..], text)
+  claim reach_all_here(@letters[(old @letters).size..], @members)
+
+  for seat in 0..@members.size {
+    invariant (old @letters).is_prefix_of(@letters)
+    invariant all_say(@letters[(old @letters).size..], text)
+    invariant reach_all_here(@letters[(old @letters).size..], @members[..seat])
+
+    @tell(seat, text)
+  }
 }
 
 // Tells everyone but `mover` that it has come or gone, unless they've heard too much of that
@@ -431,6 +463,7 @@ fn Reef.briefing(self, seat: Seat) -> Text {
 // The people who have yet to choose. Nobody waits for one who is away.
 fn Reef.awaited(self) -> List<Name> {
   claim result.is_empty() == not @is_waiting_for_someone()
+  claim result.size + @count_done() == only_here(@members).size
 
   var names = List<Name>()
   for seat, member in @members {
@@ -537,6 +570,39 @@ pub fn Reef.ready(edit self, client: ClientId) {
 
 // Leaves those who have yet to choose at most `hurried_time` to do so.
 pub fn Reef.hurry(edit self, client: ClientId) {
+  // The sender has to be done, and so do at least half of the people who are here.
+  claim if @stage is :gathering {
+    fails
+  } else {
+    any own in 0..@members.size {
+      @is_held_by(own, :here(client))
+        and succeeds
+          == (not @stage.is_waiting_for(own) and 2 * @count_done() >= only_here(@members).size)
+    }
+  }
+
+  claim if fails { identical(self, old self) }
+
+  // No choice is made or changed, and nobody's seat is touched.
+  claim @stage == old @stage and @members == old @members
+
+  // It leaves 20 seconds, unless there were fewer.
+  claim if succeeds {
+    any Clock.monotonic() returned now { @turn_ends == min(old @turn_ends, now + 20s) }
+  }
+
+  // Nobody who is here loses any time without being told.
+  claim if @turn_ends != old @turn_ends {
+    reach_all_here(@letters[(old @letters).size..], @members)
+  }
+
+  // All that anyone is sent is one line, with the seconds that are really left.
+  claim after Clock.monotonic() returned now {
+    any story.hurry_call(_, seconds, _) returned call {
+      is_rounded_up(@turn_ends - now, seconds) and all_say(@letters[(old @letters).size..], call)
+    }
+  }
+
   if @stage is :gathering { fail refusal("There's nobody to hurry.") }
 
   seat = @seat_of(client)

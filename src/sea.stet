@@ -111,6 +111,7 @@ pub fn Sea.run(edit self, edit tx: Tx, client: ClientId, command: Command) {
   // A command only ever acts for the client that sent it.
   claim before Reef.play(_, mover, move) { mover == client and command == :play(move) }
   claim before Reef.ready(_, sender) { sender == client and command is :ready }
+  claim before Reef.hurry(_, sender) { sender == client and command is :hurry }
   claim before Reef.rejoin(_, taker, key) {
     taker == client and command is :rejoin(_, sent) and sent == key
   }
