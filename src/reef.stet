@@ -281,13 +281,7 @@ fn Reef.tell_everyone(edit self, text: Str) {
   claim all_say(@letters[(old @letters).size..], text)
   claim reach_all_here(@letters[(old @letters).size..], @members)
 
-  for seat in 0..@members.size {
-    invariant (old @letters).is_prefix_of(@letters)
-    invariant all_say(@letters[(old @letters).size..], text)
-    invariant reach_all_here(@letters[(old @letters).size..], @members[..seat])
-
-    @tell(seat, text)
-  }
+  for seat in 0..@members.size { @tell(seat, text) }
 }
 
 // Tells everyone but `mover` that it has come or gone, unless they've heard too much of that
