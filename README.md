@@ -95,8 +95,13 @@ nobody is turned away or slowed for it, and `look` stays true.
 
 ## What's proved, and what's tested
 
-A proof covers the calls that return, unless it says that there's no panic. The proofs are about a
-game's or a season's state and what each player may know of it. The words that players are sent are only tested.
+The proofs are about the rules at one reef, and what each player may know there. These gaps apply to all
+of them:
+- It's only tested that a command is read correctly and reaches its sender's reef, and that a legal move or
+  a right key isn't refused on the way.
+- It's only tested that the server never replaces a reef that's in use with a new one.
+- The words that players are sent, and their delivery, are only tested.
+- Unless it says so, a proof doesn't rule out a panic, which is an error that stops the work partway.
 
 **Links and scores**
 - Proved: Nobody is linked to more than one partner, and no link is undone during play. Two who reach
@@ -131,7 +136,7 @@ game's or a season's state and what each player may know of it. The words that p
 
 **Dances**
 - Proved: A morning's dances are exactly its returned invitations, each with the dance that was chosen,
-  and earlier mornings are kept. The game refuses a choice exactly when the rules forbid it.
+  and earlier mornings are kept. A choice that reaches the game is refused exactly when the rules forbid it.
 
 **Secrets**
 - Proved: A player's view of a game depends only on what the whole reef sees, their own taste, ranking
@@ -140,9 +145,9 @@ game's or a season's state and what each player may know of it. The words that p
 - Proved: A choice changes nobody else's view until its turn ends, and who has yet to choose doesn't
   depend on what was chosen. A morning leaves the game just the same whichever invitations weren't
   returned.
-- Only tested: that each player is sent their own view and nothing more, and that a wild seahorse acts
-  on its own. src/secrecy.tests plays random single games twice, with other people's rankings, tastes, keys
-  and unreturned choices changed, and one player has to be sent the same bytes in both. It only
+- Only tested: that each player is sent their own view and nothing more, and that a wild seahorse uses
+  only its own view. src/secrecy.tests plays random single games twice, with other people's rankings, tastes,
+  keys and unreturned choices changed, and one player has to be sent the same bytes in both. It only
   changes the wild seahorses' rankings until the first morning ends, since their moves follow from those.
 - Proved: The search that checks a deal judges the same number of pairings whatever the rankings are.
 - Only tested: that the time a deal takes doesn't follow the seat of the first player's lasting partner
@@ -150,45 +155,45 @@ game's or a season's state and what each player may know of it. The words that p
 
 **Who may move**
 - Proved: A move is only made for the seat that the sender's connection holds, or for a wild seahorse.
-  During a game or a season, a seat only changes hands when its whole key is given, its player leaves, or
-  it goes wild.
-  A disconnection or a `quit` gives up no other client's seat. A command has no effect if the message
-  that closes its connection is already waiting to be sent.
-- Only tested: reading a line as a command, that each key is different and is shown only to its owner,
-  and that a wrong key or a takeover closes the connection.
+  A command has no effect if the message that closes its connection is already waiting to be sent.
+- Proved: While a game or a season goes on, a seat only changes hands when its whole key is given, its
+  player leaves, or it goes wild. Whoever leaves gives up only their own seat.
+- Only tested: that leaving costs nobody else their place before a game or as it ends, that each key is
+  different and is shown only to its owner, and that a wrong key or a takeover closes the connection.
 
 **Coming and going**
 - Proved: A key gives back its seat. Leaving and rejoining change no choice and no deadline, unless the
   turn ends, and only the clock ends a turn while nobody is there. A break counts as a turn.
-- Proved: A change to a reef only drops that reef if nobody is there. The reef counts as abandoned just
-  when nobody is there, and either nobody last left by being cut off or the last one left two minutes ago.
+- Proved: Nothing that happens at a reef makes it vanish while someone is there. An empty reef counts as
+  abandoned at once if none of its players is away by being cut off. Otherwise that takes two minutes from
+  when the last person left.
 - Checked each time: A game that's pushed out has nobody at it.
 - Only tested: that a game is kept until it's abandoned or pushed out, that it vanishes then, and which 100
   are kept. src/comeback.tests compares random comings and goings with a model.
-- Proved: A reef's limit on notices lets at most 30 through in any 60 seconds. It only holds one back if the
-  last 30 came within that time, and then doesn't count it.
-- Only tested: that every coming and going goes through that limit, and that a pest's other commands send
-  a waiting player nothing, but for one `hurry` in a turn (src/flood.tests).
+- Proved: The limit on announcing comings and goings lets at most 30 through in any 60 seconds. It only
+  holds one back if the last 30 came within that time, and then doesn't count it.
+- Only tested: that every coming and going goes through that limit, that a reef never starts its count
+  again, and that a pest's other commands send a waiting player nothing, but for one `hurry` in a turn
+  (src/flood.tests).
 
 **Hurrying**
 - Proved: `hurry` is accepted exactly when a game or a season is under way, and its sender and at least half
   of the people who are there are done. It leaves 20 seconds, unless there were fewer. A refused one
   changes nothing.
-- Proved: Nothing else brings a deadline forward. When a `hurry` does, the reef writes a line to everyone
-  who is there, and the seconds that it's written from are those that are left, rounded up.
+- Proved: Once a turn or a break has begun, only a `hurry` can cut its time. The reef then writes a line
+  to everyone who is there, using the seconds that are really left, rounded up.
 - Proved: A `hurry` makes or changes no choice, and touches nobody's seat.
-- Only tested: that line's words and names, that it's delivered, that it shows nobody's choice
-  (src/secrecy.tests), which refusal is given, and who hears a `hurry` that cuts no time.
-  src/comeback.tests compares random hurries with its model.
+- Only tested: that the next turn or break gets its full time, that the line names the right people and
+  shows nobody's choice (src/secrecy.tests), which refusal is given, and who hears a `hurry` that cuts no
+  time. src/comeback.tests compares random hurries with its model.
 
 **Finishing**
 - Proved: Whatever was or wasn't chosen, playing a turn never panics and moves the game on, so it's over
-  within seven turns. No player can put off a turn's deadline, or end a turn before it while someone who is
-  connected has yet to choose. While anyone is there, a turn is never kept open for people who have left.
-  It ends when the reef finds that its time is up.
-- Proved: Those rules on deadlines and waiting hold for a break too. Nothing adds to the turns and breaks
-  that a season has left, which are at most 72, and there are fewer whenever time is up.
-- Only tested: that each reef is asked whether its time is up, that a lost connection is noticed, and
+  within seven turns. A season is over within 72 turns and breaks.
+- Proved: Nobody can put off the end of a turn or a break. It ends when the reef finds that its time is
+  up, which a `hurry` can make sooner. It only ends before that if everyone there has chosen. While anyone
+  is there, it's never kept open for people who have left.
+- Only tested: that the server keeps checking each reef's time, that a lost connection is noticed, and
   that wild seahorses' moves, a season's deals and totals, and the words for a turn never panic.
 
 Players who act at the same time are tested on a simulated network. test/play.py plays 40 games and
