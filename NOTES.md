@@ -23,6 +23,8 @@
     and go.
 12. My time is never cut short without my being told, if I'm there, and the seconds that I'm told are true.
 13. A `hurry` never makes, changes or shows anyone's choice.
+14. Whoever's machine stops answering counts as cut off within 90 seconds. An outage of under 15 seconds
+    cuts nobody off, and someone who has joined is never dropped for typing nothing.
 
 ## Other rules that a player would notice
 - A name is 1 to 16 ASCII letters or digits, and is unique at its reef. Capitals are ignored.
@@ -69,4 +71,5 @@
 - There's no chat, so dances and reaches are the only signals.
 - A refused command gets a line that begins with `!`, and changes nothing.
 - A connection is closed after a line of over 256 bytes, five silent minutes before joining, or
-  falling 64 KB behind in reading.
+  falling 64 KB behind in reading. So is one that has left so much unread that its machine takes nothing
+  more for 40 seconds, since the server can't tell that from a dead one.

@@ -83,6 +83,9 @@ still win, but your key no longer works.
 
 Here a whole season, with its breaks, counts as one game.
 
+If your machine stops answering, you count as cut off within 90 seconds, and usually after about 40. An
+outage of under 15 seconds cuts nobody off, and nor does typing nothing once you've joined.
+
 When a game's last connection ends, the game is kept for two minutes. Every key to it works, and nobody
 can join its reef. A rejoin ends that wait, and being deserted again begins a new one. While nobody is
 there, a turn ends only when its time is up, and choices already made stand. The reef vanishes when the
@@ -193,10 +196,15 @@ of them:
 - Proved: Nobody can put off the end of a turn or a break. It ends when the reef finds that its time is
   up, which a `hurry` can make sooner. It only ends before that if everyone there has chosen. While anyone
   is there, it's never kept open for people who have left.
-- Only tested: that the server keeps checking each reef's time, that a lost connection is noticed, and
-  that wild seahorses' moves, a season's deals and totals, and the words for a turn never panic.
+- Only tested: that the server keeps checking each reef's time, and that wild seahorses' moves, a season's
+  deals and totals, and the words for a turn never panic.
+- Only tested, and only on Linux: that a dead connection is noticed in time, and that a short outage is
+  survived (test/dead.py and slow/outages.py). The operating system keeps those times.
 
 Players who act at the same time are tested on a simulated network. test/play.py plays 40 games and
 10 seasons at once against the built server, and checks every score, total and champion by itself.
 test/crowd.py checks that a server with little memory turns a crowd away, and that a game under way still
 finishes, even while the 100 largest deserted games or seasons are kept.
+
+The scripts in slow/ take minutes, so `stet test --scripts` leaves them out. After `stet build`, run one as
+in `PROGRAM=tmp/main PORT=7000 slow/outages.py`.

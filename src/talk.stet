@@ -1,6 +1,7 @@
 // Handles one connection: it runs each line as a command, and sends whatever reaches its outbox.
 import net
 import shared_state
+import sockets { SocketOption }
 import tasks
 import server/listener
 import ./command
@@ -8,6 +9,12 @@ import ./reef { ClientId }
 import ./sea { Shared }
 
 const max_line_size = 256
+
+// How long a machine may leave a probe or a line unanswered. The wait begins again with the first
+// line that it's sent, so twice this has to be under 90 seconds. Each resend waits twice as long as
+// the last, so it also has to be well over twice the 15 seconds that an outage may last.
+const answer_time = 40s
+const probe_interval = 5s
 
 pub const options: listener.Options = listener.Options {
   idle_timeout: 5m,  // long enough to read the help before joining
@@ -31,13 +38,14 @@ pub fn handle_connection(edit connection: listener.Connection) {
   claim before sea.Sea.run(_, _, client, _) { sea.Sea.connect returned client }
   claim before sea.Sea.take_outbox(_, client) { sea.Sea.connect returned client }
 
+  end_when_dead(connection.socket)
   session = Session { client: shared_state.change(Shared, (state, tx) => state.connect(edit tx)) }
   loop {
     outbox = shared_state.change(Shared, (state, _) => state.take_outbox(session.client))
     connection.send(outbox.text)
     if outbox.is_last { return }
 
-    // Someone at a reef may wait a long time for the others. TCP keepalive drops a dead client.
+    // Someone at a reef may wait a long time for the others.
     if shared_state.read(Shared, state => state.is_at_reef(session.client)) {
       connection.idle_timeout = forever
     }
@@ -50,6 +58,21 @@ pub fn handle_connection(edit connection: listener.Connection) {
     ) else continue
 
     run_line(session.client, line)
+  }
+}
+
+// Has the system end the connection if the machine at its other end stops answering. That machine
+// answers probes by itself, so its player needn't type anything.
+fn end_when_dead(socket: net.Conn) {
+  set_option(socket, :keepalive_idle, :time(probe_interval))
+  set_option(socket, :keepalive_interval, :time(probe_interval))
+  set_option(socket, :keepalive_probes, :number(answer_time.ms() / probe_interval.ms()))
+  set_option(socket, :user_timeout, :time(answer_time))
+}
+
+fn set_option(socket: net.Conn, option: SocketOption, value: sockets.OptionValue) {
+  if Sockets.set_option(socket, option, value) is :failed(why) {
+    Log.line("couldn't set {option.name}, so a dead connection may be noticed late: {why}")
   }
 }
 
