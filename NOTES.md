@@ -17,7 +17,8 @@
 7. Nobody can stop my game or my season from finishing, even by going silent or dropping out.
 8. If I'm cut off and use my key within two minutes, I get my seat, ranking and choice back, unless the
    game has ended or been pushed out. In a season, my seat and total are kept from game to game.
-9. Nobody can put off the end of a turn or a break, even by leaving and coming back, or by `hurry`.
+9. Nobody can put off the end of a turn or a break, even by leaving and coming back, by `hurry`, or from
+   another reef.
 10. `look` never shows another player's choice.
 11. My total is always exactly the sum of my points in this season's finished games, however I come
     and go.
@@ -53,7 +54,7 @@
 - A player who drops out keeps their seat until the game or the season ends, isn't waited for, and is
   linked and scored like anyone else. At any other time, dropping out frees the name.
 - The server looks at its clock twice a second, so a turn, a break or a deserted game can last that much
-  longer.
+  longer. With a crowd at other reefs, it may be up to five seconds.
 - The key of someone who typed `quit` works for as long as their game is kept, or in a season until the
   next game is dealt. If they were the last one that a break was waiting for, and someone else is there,
   that's at once.

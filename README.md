@@ -198,6 +198,10 @@ of them:
   is there, it's never kept open for people who have left.
 - Only tested: that the server keeps checking each reef's time, and that wild seahorses' moves, a season's
   deals and totals, and the words for a turn never panic.
+- Only tested: that a turn or a break ends within five seconds of its deadline, however many others run out
+  with it. src/busy.tests simulates a crowd, and slow/busy.py has 6,000 silent games beside 1,000 that are
+  dealt nonstop. The server uses one core, so a flood that holds up every reply by seconds holds up the end
+  of a turn by about twice as long.
 - Only tested, and only on Linux: that a dead connection is noticed in time, and that a short outage is
   survived (test/dead.py and slow/outages.py). The operating system keeps those times.
 

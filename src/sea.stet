@@ -48,14 +48,16 @@ pub fn keep_time() {
       Shared,
       sea => sea.reefs.keys_where((_, reef) => reef.is_out_of_time() or reef.is_abandoned()),
     )
-    for name in late {
+
+    // An isolated call may wait for every busy connection. In a loop, those waits would add up.
+    tasks.each_index(late.size, at => {
       // A panic in one game mustn't end the others.
       tasks.isolated(
-        () => shared_state.change(Shared, (sea, tx) => sea.call_time(edit tx, name))
+        () => shared_state.change(Shared, (sea, tx) => sea.call_time(edit tx, late[at]))
       ) catch why {
         Log.line("a turn couldn't be ended: {why}")
       }
-    }
+    })
   }
 }
 
