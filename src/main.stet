@@ -30,12 +30,16 @@ data Options is cli.Cli {
 // The exit code is 2 for a bad option, and 1 for any other failure.
 fn main() {
   system.private_file_modes()
+  serve(talk.options)
+}
+
+fn serve(listening: listener.Options) {
   Options { listen: address, turn_time } = cli.read<Options>("seahorse")
   with Shared = sea.new(turn_time) {
     has_listened = listener.serve(
       address.host,
       address.port,
-      talk.options,
+      listening,
       port => Console.line("listening on {address.line_with_port(port)}"),
       connection => talk.handle_connection(edit connection),
       talk.send_goodbye,

@@ -939,3 +939,89 @@ test "the help explains hurry" with scenarios {
     expect line is some(text) and text.contains("20 seconds")
   })
 }
+
+const sea_is_full = "The sea is full. Try again later.\n"
+
+// A scene has no limit on memory, which is what limits a real server's connections.
+fn with_connections(count: Int, scenario: fn()) {
+  scenarios.run(
+    () => {
+      serve(listener.Options { ..talk.options, max_connections: count })
+      0
+    },
+    settings: ["--listen", "127.0.0.1:8090"],
+    scenario,
+  )
+}
+
+type Capacity = Int where 3 <= it <= 12
+type Several = Int where 1 <= it <= 12
+type Seconds = Int where 1 <= it <= 6
+
+// None but the first gets a seat. Whoever chatters types something every second.
+type Manner = joins | is_silent | trails_off | chatters
+
+type CrowdStep = arrive(Manner, Several) | leave | pause(Seconds)
+
+// The lists hold the names of strangers' connections.
+data Crowd { arrivals: Int = 0, seated: List<Text> = [], chattering: List<Text> = [] }
+
+fn Crowd.apply(edit self, step: CrowdStep) {
+  match step {
+    :arrive(manner, count) => {
+      for _ in 0..count { @arrive(manner) }
+    }
+    :leave => close(@seated.pop() else return)
+    :pause(seconds) => {
+      for _ in 0..seconds {
+        wait(1s)
+        @chattering.retain(name => not write_bytes(name, "look\n", 100ms).is_closed())
+      }
+    }
+  }
+}
+
+fn Crowd.arrive(edit self, manner: Manner) {
+  @arrivals += 1
+  name = "stranger{@arrivals}"
+  opening: Text = match manner {
+    :joins => "join ann {name}\n"
+    :is_silent => ""
+    :trails_off => "joi"
+    :chatters => "look\n"
+  }
+
+  reply = write_bytes(name, opening, 100ms)
+  if reply.is_closed() {
+    expect reply.bytes().ends_with(sea_is_full)
+  } else if manner is :joins {
+    expect reply.bytes().contains("Welcome")
+    @seated.push(name)
+  } else if manner is :chatters {
+    @chattering.push(name)
+  }
+}
+
+test "however strangers fill the sea, a key works six seconds later, and nobody loses a seat" (
+  capacity: Capacity,
+  before_drop: List<CrowdStep>,
+  after_drop: List<CrowdStep>,
+) with scenarios {
+  with_connections(capacity, () => {
+    _ = send("ann", "join ann")
+    key = key_for("bo", "bo")
+    _ = send("ann", "season 9 6")
+
+    var crowd = Crowd {}
+    for step in before_drop { crowd.apply(step) }
+    close("bo")
+    for step in after_drop { crowd.apply(step) }
+    crowd.apply(:pause(6))
+
+    expect send("bo", "rejoin lagoon {key}").contains("\nbo is back.\n")
+    expect send("ann", "look").contains("Waiting for ann, bo.")
+    for name in crowd.seated {
+      expect send(name, "look").starts_with("Gathered at {name}: ann.")
+    }
+  })
+}
