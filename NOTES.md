@@ -16,7 +16,9 @@
 6. Nobody else can move for my seahorse, in any game of a season, unless I quit and it goes wild.
 7. Nobody can stop my game or my season from finishing, even by going silent or dropping out.
 8. If I'm cut off and use my key within two minutes, I get my seat, ranking and choice back, unless the
-   game has ended or been pushed out. In a season, my seat and total are kept from game to game.
+   game has ended or been pushed out, or the room that's kept for keys is used up (README.md says how).
+   Strangers who merely join, or sit silent, can't use it up, and nobody with a seat is closed to make
+   room. In a season, my seat and total are kept from game to game.
 9. Nobody can put off the end of a turn or a break, even by leaving and coming back, by `hurry`, or from
    another reef.
 10. `look` never shows another player's choice.
@@ -70,6 +72,9 @@
 - If both of `season`'s numbers are bad, the refusal is about GAMES.
 - Wild seahorses know only what a person in their seat would.
 - There's no chat, so dances and reaches are the only signals.
+- Only seats count toward refusing a `join`. Connections without one are closed earliest first, and only
+  as many as it takes to clear the room for keys. They're told that the sea is full, or if they never typed
+  a line, perhaps that they were silent for too long.
 - A refused command gets a line that begins with `!`, and changes nothing.
 - A connection is closed after a line of over 256 bytes, five silent minutes before joining, or
   falling 64 KB behind in reading. So is one that has left so much unread that its machine takes nothing

@@ -11,8 +11,8 @@ only if nobody in your pair would rather be with someone who would rather be wit
 
 `--turn-time 45s` changes how long players have for each turn or break, which is two minutes by default. To
 let other machines in, listen on `0.0.0.0:7000`. Nothing is encrypted, and nothing is saved.
-The server takes about 1,600 connections for each GB of memory, and tells any more that the sea is
-full. It goes by the machine's or the container's memory, unless you set a limit like `STET_MEMORY=1G`.
+The server takes about 1,600 connections for each GB of memory, or fewer if it's short of file descriptors.
+It goes by the machine's or the container's memory, unless you set a limit like `STET_MEMORY=1G`.
 Nobody who has joined is dropped for silence. So silent people can keep a reef's ten seats, and their
 share of those connections, for as long as they like. If they fill your reef, pick another.
 
@@ -96,6 +96,24 @@ one that has been deserted longest.
 A reef announces at most 30 comings and goings in any 60 seconds. The rest are never announced, but
 nobody is turned away or slowed for it, and `look` stays true.
 
+### A full sea
+
+A fifth of the server's connections, up to 100, are kept for keys. That's 10 of 51 with `STET_MEMORY=32M`,
+and 100 from 320M up. Once the rest have seats, a `join` gets "The sea is full. Try again later.", and its
+connection is closed. While any of the kept room is in use, a connection that has had no seat for five
+seconds may be closed to make room. In a flood, one that has typed nothing may be closed sooner. Nobody
+with a seat is.
+
+These can still use that room up, and then a key is told that the sea is full too:
+- People who came back by key, and are still there. A stranger can get such keys, by starting games and
+  dropping out of them.
+- Connections that keep arriving, and type something without getting a seat. Each has its five seconds.
+- Connections without a seat that ask for more than they read. Each stays until it has read it all, or has
+  taken nothing for up to a minute.
+
+A key can also be turned away if the server is nearly full and its Internet address already has eight or
+more connections, or if new connections arrive faster than the server can accept them.
+
 ## What's proved, and what's tested
 
 The proofs are about the rules at one reef, and what each player may know there. These gaps apply to all
@@ -173,6 +191,10 @@ of them:
 - Checked each time: A game that's pushed out has nobody at it.
 - Only tested: that a game is kept until it's abandoned or pushed out, that it vanishes then, and which 100
   are kept. src/comeback.tests compares random comings and goings with a model.
+- Proved: When the server's own code makes room, it closes nobody who has a seat.
+- Only tested: that its listener doesn't either, that a `join` can't take the room that's kept for keys, and
+  that those who don't use it are cleared out. src/main.tests tries a key after random crowds of strangers,
+  and test/full.py fills the built server.
 - Proved: The limit on announcing comings and goings lets at most 30 through in any 60 seconds. It only
   holds one back if the last 30 came within that time, and then doesn't count it.
 - Only tested: that every coming and going goes through that limit, that a reef never starts its count

@@ -35,7 +35,7 @@ fn main() {
 
 fn serve(listening: listener.Options) {
   Options { listen: address, turn_time } = cli.read<Options>("seahorse")
-  with Shared = sea.new(turn_time) {
+  with Shared = sea.new(turn_time, listening.effective_max_connections()) {
     has_listened = listener.serve(
       address.host,
       address.port,
@@ -43,7 +43,7 @@ fn serve(listening: listener.Options) {
       port => Console.line("listening on {address.line_with_port(port)}"),
       connection => talk.handle_connection(edit connection),
       talk.send_goodbye,
-      background: sea.keep_time,
+      background: () => _ = tasks.all(sea.keep_time, sea.keep_room),
     )
     if not has_listened { tasks.quit(1) }
   }

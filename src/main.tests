@@ -1025,3 +1025,91 @@ test "however strangers fill the sea, a key works six seconds later, and nobody 
     }
   })
 }
+
+// Has people join reefs of their own, and start games. Returns a line to rejoin each.
+fn seat_players(count: Int) -> List<Text> {
+  List.filled_by(count, at => {
+    key = key_for("p{at}", "ann reef{at}")
+    _ = send("p{at}", "start 6")
+    "rejoin reef{at} {key}"
+  })
+}
+
+test "a fifth of the connections, up to 100, can only be taken by keys" with scenarios {
+  (capacity, open) = each((2, 1), (25, 20), (51, 41), (510, 410))
+  with_connections(capacity, () => {
+    for at in 0..open {
+      expect send("p{at}", "join ann reef{at}").contains("Welcome")
+    }
+
+    refused = write_bytes("late", "join bo\nhelp\n", 1s)
+    expect refused.bytes() == "{words.greeting}\n{sea_is_full}" and refused.is_closed()
+    expect send("p0", "join bo") == "! You're already at reef0.\n"
+
+    expect send("p0", "quit") == "Goodbye.\n"
+    expect send("next", "join bo").contains("Welcome")
+  })
+}
+
+test "when keys and joins reach a full sea at once, the keys get in and the joins don't"
+    with scenarios {
+  with_connections(20, () => {
+    rejoins = seat_players(16)
+    for at in 0..2 {
+      close("p{at}")
+      wait(1s)
+      expect send("stranger{at}", "join ann cove{at}").contains("Welcome")
+    }
+
+    lines = rejoins[..2] + ["join cy", "join di"]
+    replies = simulate(only: [], () => tasks.map_index(4, i => {
+      write_bytes_until("new{i}", "{lines[i]}\n", 5s, reply => {
+        reply.bytes().contains("is back") or reply.bytes().contains("is full")
+      })
+    }))
+
+    expect replies[..2].all(reply => reply.bytes().contains("\nann is back.\n"))
+    expect replies[2..].all(reply => reply.bytes().ends_with(sea_is_full))
+  })
+}
+
+test "a full sea gives a connection five seconds to use its key" with scenarios {
+  with_connections(5, () => {
+    rejoins = seat_players(4)
+    _ = receive("slow")
+    wait(4700ms)
+    expect send("slow", rejoins[0]).starts_with("ann is back.\n")
+
+    _ = receive("slower")
+    wait(5500ms)
+    closing = write_bytes("slower", "", 1s)
+    expect closing.bytes() == sea_is_full and closing.is_closed()
+    expect send("slow", "look").contains("Morning 1 of 4")
+  })
+}
+
+test "those without a seat are only closed while room is needed, and the earliest first"
+    with scenarios {
+  with_connections(5, () => {
+    for at in 0..4 { _ = receive("silent{at}") }
+    wait(1m)
+    for at in 0..4 { expect receive("silent{at}") == "" }
+
+    expect send("ann", "join ann").contains("Welcome")
+    wait(1m)
+    expect receive("silent0") == sea_is_full
+    for at in 1..4 { expect receive("silent{at}") == "" }
+  })
+}
+
+test "a flood of silent connections keeps no key waiting, and closes nobody who is midway in a line"
+    with scenarios {
+  with_connections(25, () => {
+    rejoins = seat_players(20)
+    _ = write_bytes("p1", "lo", 100ms)
+    wait(6m)
+    for at in 0..60 { _ = receive("silent{at}") }
+    expect send("new", rejoins[0]).contains("\nann is back.\n")
+    expect send("p1", "ok").contains("Waiting for ann.")
+  })
+}

@@ -9,13 +9,15 @@ import ./words
 
 pub const max_outbox_size = 64 << 10  // A client that falls further behind is disconnected.
 const max_deserted_games = 100
+const max_kept_for_keys = 100
+const seatless_time = 5s  // how long a client has to get a seat before it can be closed for room
 const clock_tick = 500ms
 const output_added = tasks.Notify.new()
 
 // What a client has yet to be sent. If `is_last` is set, its connection ends after that.
 pub data Outbox { text: Text = "", is_last: Bool = false }
 
-data Client { outbox: Outbox = Outbox {}, reef: Name? = none }
+data Client { connected: MonotonicTime, outbox: Outbox = Outbox {} }
 
 pub shared port Shared = SharedState<Sea>
 
@@ -23,9 +25,11 @@ pub shared port Shared = SharedState<Sea>
 // and `max_deserted_games` bound both tables.
 pub type Sea {
   turn_time: Duration,
+  open_room: Int = Int.max_value(),  // how many connections aren't kept for keys
   reefs: Table<Name, Reef> = Table(),
   deserted: KeyQueue<Name> = KeyQueue(),  // The reef that's been deserted longest is first.
   clients: Table<ClientId, Client> = Table(),
+  seated: Table<ClientId, Name> = Table(),  // the reef of each client that has a seat
   next_client: Int = 0,
 }
   // With the claim of `connect`, this means that no two connections ever get the same id.
@@ -35,10 +39,13 @@ fn Sea.visit_tables(edit self, edit visitor: Visitor) {
   @reefs.visit(edit visitor)
   @deserted.visit(edit visitor)
   @clients.visit(edit visitor)
+  @seated.visit(edit visitor)
 }
 
-pub fn new(turn_time: Duration) -> SharedState<Sea> {
-  shared_state.new(Sea { turn_time }, Sea.visit_tables)
+// `connections` is how many the listener lets in.
+pub fn new(turn_time: Duration, connections: Int = Int.max_value()) -> SharedState<Sea> {
+  kept_for_keys = (connections / 5).clamp(1, max_kept_for_keys)
+  shared_state.new(Sea { turn_time, open_room: connections - kept_for_keys }, Sea.visit_tables)
 }
 
 // Ends the turns whose time has run out and drops abandoned reefs, until the server stops.
@@ -65,10 +72,41 @@ fn Sea.call_time(edit self, edit tx: Tx, name: Name) {
   if @reefs.has(name) { @change_reef(edit tx, name, (edit reef) => reef.call_time()) }
 }
 
+// Keeps the room for keys clear of clients that don't use one, until the server stops. The listener
+// makes room too, but only by evicting those who have never typed a line.
+pub fn keep_room() {
+  while tasks.sleep(clock_tick) is :woke {
+    if shared_state.read(Shared, sea => sea.overflow()) == 0 { continue }
+    tasks.isolated(
+      () => shared_state.change(Shared, (sea, tx) => sea.make_room(edit tx))
+    ) catch why {
+      Log.line("room couldn't be made: {why}")
+    }
+  }
+}
+
+// How much of the room for keys is in use.
+pub fn Sea.overflow(self) -> Size { max(@clients.size() - @open_room, 0) }
+
+// Closes those who have gone longest without a seat.
+fn Sea.make_room(edit self, edit tx: Tx) {
+  // Nobody with a seat is closed to make room.
+  claim before Sea.tell(sea, _, client, _, _) { not sea.seated.has(client) }
+
+  now = Clock.monotonic()
+  lingering = @clients.keys_where(
+    (_, client) => now - client.connected >= seatless_time and not client.outbox.is_last
+  )
+  seatless = lingering.filter(client => not @seated.has(client)).sorted_by(client => Int(client))
+  for client in seatless.first_items(@overflow()) {
+    @tell(edit tx, client, words.full, is_last: true)
+  }
+}
+
 // Woken whenever something is added to the client's outbox.
 pub fn output_added_for(client: ClientId) -> tasks.Notify { output_added.derive(Int(client)) }
 
-pub fn Sea.is_at_reef(self, client: ClientId) -> Bool { @clients.at(client).reef is not none }
+pub fn Sea.is_at_reef(self, client: ClientId) -> Bool { @seated.has(client) }
 
 pub fn Sea.has_output(self, client: ClientId) -> Bool { @clients.at(client).outbox.text != "" }
 
@@ -91,7 +129,7 @@ pub fn Sea.connect(edit self, edit tx: Tx) -> ClientId {
 
   client = ClientId(@next_client)
   @next_client += 1
-  @clients.put(client, Client {})
+  @clients.put(client, Client { connected: Clock.monotonic() })
   @tell(edit tx, client, words.greeting)
   client
 }
@@ -105,7 +143,8 @@ pub fn Sea.disconnect(edit self, edit tx: Tx, client: ClientId) {
 }
 
 fn Sea.leave(edit self, edit tx: Tx, client: ClientId, departure: Departure) {
-  name = @clients.at_to_edit(client).reef.take() else return
+  name = copy (@seated.get(client) else return)
+  @seated.remove(client)
   @change_reef(edit tx, name, (edit reef) => reef.leave(client, departure))
 }
 
@@ -151,12 +190,14 @@ pub fn Sea.run(edit self, edit tx: Tx, client: ClientId, command: Command) {
 }
 
 fn Sea.reef_of(self, client: ClientId) -> Name {
-  @clients.at(client).reef else fail refusal("Join a reef first. Type: join NAME")
+  @seated.get(client) else fail refusal("Join a reef first. Type: join NAME")
 }
 
 fn Sea.join(edit self, edit tx: Tx, client: ClientId, name: Name, reef_name: Name) {
   @check_is_outside(client)
-  @clients.at_to_edit(client).reef = reef_name
+  if @seated.size() >= @open_room { return @tell(edit tx, client, words.full, is_last: true) }
+
+  @seated.put(client, reef_name)
   if not @reefs.has(reef_name) { @reefs.put(reef_name, Reef(reef_name, @turn_time)) }
 
   key = codec.hex(Random.bytes(16))
@@ -170,16 +211,16 @@ fn Sea.rejoin(edit self, edit tx: Tx, client: ClientId, reef_name: Name, key: St
 
   // The server may not have noticed yet that the old connection is dead.
   if @reefs.at(reef_name).client_in(seat) is some(replaced) {
-    @clients.at_to_edit(replaced).reef = none
+    @seated.remove(replaced)
     @tell(edit tx, replaced, "Your seat was taken over with your key.", is_last: true)
   }
 
-  @clients.at_to_edit(client).reef = reef_name
+  @seated.put(client, reef_name)
   @change_reef(edit tx, reef_name, (edit reef) => reef.rejoin(client, key))
 }
 
 fn Sea.check_is_outside(self, client: ClientId) {
-  if @clients.at(client).reef is some(current) { fail refusal("You're already at {current}.") }
+  if @seated.get(client) is some(current) { fail refusal("You're already at {current}.") }
 }
 
 // Every change to a reef goes through here, so that its letters are delivered in order.

@@ -110,6 +110,7 @@ test "whatever players do, rankings stay put and nothing is left behind" (steps:
   _ = tasks.sleep(2m)
   sea.call_time(edit tx, "lagoon")
   expect sea.reefs.is_empty() and sea.deserted.is_empty() and sea.clients.is_empty()
+  expect sea.seated.is_empty()
 }
 
 test "a client that falls too far behind is cut off, and its outbox stops growing" {

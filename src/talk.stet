@@ -7,6 +7,7 @@ import server/listener
 import ./command
 import ./reef { ClientId }
 import ./sea { Shared }
+import ./words
 
 const max_line_size = 256
 
@@ -43,11 +44,12 @@ pub fn handle_connection(edit connection: listener.Connection) {
   loop {
     outbox = shared_state.change(Shared, (state, _) => state.take_outbox(session.client))
     connection.send(outbox.text)
-    if outbox.is_last { return }
+    if outbox.is_last { return hang_up(edit connection) }
 
     // Someone at a reef may wait a long time for the others.
     if shared_state.read(Shared, state => state.is_at_reef(session.client)) {
       connection.idle_timeout = forever
+      connection.evict_when_full = :never
     }
 
     connection.mark_idle()
@@ -59,6 +61,15 @@ pub fn handle_connection(edit connection: listener.Connection) {
 
     run_line(session.client, line)
   }
+}
+
+// The listener keeps an ended connection open for a while, in case more input arrives. A stream of
+// refused joins would fill the room for keys that way, so a full sea doesn't wait. It does if input
+// is unread, since closing would then be a reset, which could lose the last message.
+fn hang_up(edit connection: listener.Connection) {
+  connection.flush()
+  is_full = shared_state.read(Shared, state => state.overflow() > 0)
+  if is_full and Net.peek(connection.socket) is :quiet { Net.close(connection.socket) }
 }
 
 // Has the system end the connection if the machine at its other end stops answering. That machine
@@ -89,7 +100,7 @@ fn run_line(client: ClientId, line: [u8]) {
 // The listener calls this whenever a connection ends, unless handle_connection returned normally.
 pub fn send_goodbye(socket: net.Conn, reason: listener.EndReason) {
   match reason {
-    :full => _ = Net.write(socket, "The sea is full. Try again later.\n")
+    :full => _ = Net.write(socket, "{words.full}\n")
     :draining => _ = Net.write(socket, "The server is shutting down.\n")
     :idle => _ = Net.write(socket, "You were silent for too long.\n")
     :too_long => _ = Net.write(socket, "That line was too long.\n")

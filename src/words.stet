@@ -7,6 +7,8 @@ pub const greeting = """
   Type: join NAME, or help
   """
 
+pub const full = "The sea is full. Try again later."
+
 pub const help = """
   You're a seahorse with a secret ranking of the others, by their color, rhythm and perch.
   For {game.dance_mornings} mornings you invite others to dance, in secret. Two who invite each other dance. The

@@ -123,11 +123,19 @@ def check_crowd(open_connection, behave, memory="32M", fewest=30, prepare=list):
 
         for number in range(CROWD):
             client = clients.enter_context(open_connection())
-            if "full" in read_until(client, "join NAME", "The sea is full"):
-                break
             client.sendall(f"join stranger reef{number}\n".encode())
+            if "full" in read_until(client, "Gathered", "The sea is full"):
+                break
             behave(client)
         assert fewest <= number < CROWD - 1, f"{number} were let in"
+
+        # Those without a seat can hold as much memory, in the room that's kept for keys.
+        for number in range(CROWD):
+            client = clients.enter_context(connect_narrowly())
+            if "full" in read_until(client, "join NAME", "The sea is full"):
+                break
+            stop_reading(client)
+        assert number < CROWD - 1, "nobody was turned away"
 
         for turn in TURNS:
             for player in players:

@@ -19,7 +19,7 @@ async def fill_with_strangers():
         strangers.append(stranger)
 
 
-async def main():
+async def check_settled_crowd():
     async with server(STET_MEMORY="32M"):
         ann, bo = await gather("lagoon", "ann", "bo")
         ann.type("start 6")
@@ -44,4 +44,26 @@ async def main():
             person.writer.close()
 
 
-asyncio.run(main())
+async def come_back(person):
+    again = await connect()
+    await again.ask(person.rejoin, "bo is back.")
+    return again
+
+
+async def check_stream_of_joins():
+    """Each is refused, and keeps its own end open. Nobody waits for the one before them."""
+    async with server(STET_MEMORY="16M"):
+        [bo] = await gather("lagoon", "bo")
+        crowd = await fill_with_strangers()
+        comebacks = []
+        for _ in range(20):
+            for _ in range(40):
+                crowd.append(await connect())
+                crowd[-1].type("join stranger cove")
+                await asyncio.sleep(0.002)
+            comebacks.append(asyncio.create_task(come_back(bo)))
+        await asyncio.gather(*comebacks)
+
+
+asyncio.run(check_settled_crowd())
+asyncio.run(check_stream_of_joins())
