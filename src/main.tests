@@ -1113,3 +1113,45 @@ test "a flood of silent connections keeps no key waiting, and closes nobody who 
     expect send("p1", "ok").contains("Waiting for ann.")
   })
 }
+
+// These people rest until their game ends. Returns what the first was told from its ending on.
+fn finish_game(people: [Str]) -> Text {
+  loop {
+    for name in people[1..] { _ = send(name, "rest") }
+    told = send(people[0], "rest")
+    if told.find_bytes("~~~ The tide turns ~~~") is some(at) { return told[at..] }
+  }
+}
+
+test "a reef that's gathering shows how its last game or season ended" with scenarios {
+  with_server(() => {
+    _ = send("ann", "join ann")
+    key = key_for("bo", "bo")
+    _ = send("ann", "season 2 6")
+    _ = finish_game(["ann", "bo"])
+    for name in ["ann", "bo"] { _ = send(name, "ready") }
+    close("bo")
+    (ending, gathered) = finish_game(["ann"]).cut_text("\nGathered at ")
+    advice = "Wait for 6, or let wild seahorses fill in. Type: start 6\n"
+    expect gathered == "lagoon: ann.\n{advice}" and ending.contains("\nAfter game 2 of 2: ")
+    expect ending.contains("\nChampion: ") or ending.ends_with("\nNobody wins the season.\n")
+
+    expect send("bo", "rejoin lagoon {key}").ends_with(no_seat)
+    shown = "{ending}Gathered at lagoon: ann, bo.\n{advice}"
+    (welcome, after_key) = send("bo again", "join bo").cut_text("type: rejoin lagoon ")
+    expect welcome.contains("Welcome to lagoon, bo.") and after_key?.cut('\n').1 == shown
+    _ = receive("ann")
+    expect send("ann", "look") == shown
+    expect send("ann", "start") == "! Gathered at lagoon: ann, bo.\n{advice}"
+
+    begun = send("ann", "start 6\nlook")
+    expect not begun.contains("The tide turns") and not begun.contains("After game")
+    single = finish_game(["ann", "bo again"]).replace("\n\nGathered at ", "\nGathered at ")
+    expect send("ann", "look") == single
+    for words in ["After game", "Champion", "season"] { expect not single.contains(words) }
+
+    for name in ["ann", "bo again"] { _ = send(name, "quit") }
+    told = send("cy", "join cy")
+    expect told.contains("Gathered at lagoon: cy.") and not told.contains("The tide turns")
+  })
+}
