@@ -39,6 +39,7 @@
   this turn, with its guests in the order that you typed them.
 - After a season's first game, `look` and `rejoin` show the latest standings just before the dances.
   In a break they show the last ending, the standings, the time left and who isn't ready.
+- While a reef gathers, its last ending is shown with no blank line before it, or before "Gathered at".
 - `ready` can't be taken back. It stands through a drop or a `quit`, until that break ends.
 - A `hurry` with 20 seconds or less to go leaves the deadline alone, and tells the seconds that are really
   left. Like `look`, it rounds them up, and says "1 second".

@@ -35,7 +35,7 @@ seahorses will play with you:
 | `rest` | Does nothing this turn. |
 | `hurry` | Gives those who have yet to choose 20 seconds, in any morning, wave or break. |
 | `rejoin REEF KEY` | Takes your seat back if you were cut off. You get the key when you join. |
-| `look` | Shows your ranking, what you know of each seahorse, every dance so far, and what you've chosen in this turn. In a season it shows the standings too. A rejoin shows the same. |
+| `look` | Shows your ranking, what you know of each seahorse, every dance so far, and what you've chosen in this turn. In a season it shows the standings too. After a game, it shows how that ended. A rejoin shows the same. |
 | `help`, `quit` | Explains the game, or leaves. |
 
 1. **The deal.** Everyone has a color, a rhythm and a perch, and secretly wants one of each in a
@@ -92,6 +92,10 @@ there, a turn ends only when its time is up, and choices already made stand. The
 two minutes are up or the game ends, or at once if everyone in the game last left by `quit`. An empty
 reef with no game vanishes at once too. At most 100 deserted games are kept, and one more pushes out the
 one that has been deserted longest.
+
+While a reef gathers after a game, `look`, `join` and `rejoin` show that game's ending to anyone who is there,
+word for word, and after a season its final standings and champion too. So if you missed the end, join again,
+since your old key no longer works. The ending goes when the next game begins or the reef vanishes.
 
 A reef announces at most 30 comings and goings in any 60 seconds. The rest are never announced, but
 nobody is turned away or slowed for it, and `look` stays true.
@@ -163,6 +167,10 @@ of them:
 - Proved: A player's view of a game depends only on what the whole reef sees, their own taste, ranking
   and choice, the wishes that dances have shown, the glows that they felt, and the reaches that they made
   or felt. The ending, which shows every ranking, is only written once the game is over.
+- Proved: When a reef gathers after a game, it keeps the ending that was written for that finished game.
+  Nothing changes it until the next game begins.
+- Only tested: that `look`, `join` and `rejoin` show it just as it was told, with a season's standings and
+  champion (src/ending.tests).
 - Proved: A choice changes nobody else's view until its turn ends, and who has yet to choose doesn't
   depend on what was chosen. A morning leaves the game just the same whichever invitations weren't
   returned.

@@ -35,7 +35,7 @@ pub type Reef {
   name: Name,
   turn_time: Duration,
   members: List<Member> = [],
-  stage: Stage = :gathering,
+  stage: Stage = :gathering(none),
   turn_ends: MonotonicTime = MonotonicTime.distant_past(),  // not used while gathering
   last_left: MonotonicTime = MonotonicTime.distant_past(),  // only used while it's deserted
   hurriers: List<Seat> = [],  // those who have said `hurry` in this turn
@@ -55,23 +55,27 @@ pub type Reef {
   }
   // Nothing else changes a season's results, or ends it.
   claim every method { keeps_season(old @stage, @stage) }
+  // While a reef gathers, nothing gives it an ending to show, or changes or drops the one it has.
+  claim every pub method {
+    if (old @stage) is :gathering(_) and @stage is :gathering(_) { @stage == old @stage }
+  }
   // Each seat keeps its name for the whole game or season, so a ranking or a total always means the
   // same seahorses. A key lasts at least until a break ends.
   claim every method {
-    if (old @stage) is not :gathering and @stage is not :gathering {
+    if (old @stage) is not :gathering(_) and @stage is not :gathering(_) {
       keeps_seats(old @members, @members, ends_break(old @stage, @stage))
     }
   }
   // A seat only changes hands when its key is used, its player leaves, or a break ends without
   // them.
   claim every method except [rejoin, leave] {
-    if (old @stage) is not :gathering and @stage is not :gathering {
+    if (old @stage) is not :gathering(_) and @stage is not :gathering(_) {
       @members == seated_after(old @stage, @stage, old @members)
     }
   }
   // Unless I quit, my seahorse doesn't go wild. `leave` claims that of itself.
   claim every method except [leave] {
-    if (old @stage) is not :gathering and @stage is not :gathering {
+    if (old @stage) is not :gathering(_) and @stage is not :gathering(_) {
       every seat, was in old @members {
         was.presence is :away(:quit) or @members[seat].key == was.key
       }
@@ -87,7 +91,7 @@ pub type Reef {
   }
   // Nothing adds to the turns that a game or a season has left.
   claim every method {
-    if (old @stage) is not :gathering { @stage.turns_to_go() <= (old @stage).turns_to_go() }
+    if (old @stage) is not :gathering(_) { @stage.turns_to_go() <= (old @stage).turns_to_go() }
   }
   // Nobody can put off the end of a turn or a break.
   claim every pub method {
@@ -121,9 +125,10 @@ spec fn carries_on(was: Game, now: Game) -> Bool {
 }
 
 // The ending of the game that had this deal has been told. In a season, so have totals that add
-// just that game. A break then begins from those totals, unless it was the last game.
+// just that game. A break then begins from those totals, unless it was the last game. A reef
+// that gathers again keeps that ending.
 spec fn has_ended(dealt: Deal, in_season: Season?, after: Stage) -> Bool {
-  any story.ending(ended, _) returned _ {
+  any story.ending(ended, _) returned told {
     ended.turn is :over
       and ended.deal == dealt
       and if in_season is some(season) {
@@ -132,13 +137,14 @@ spec fn has_ended(dealt: Deal, in_season: Season?, after: Stage) -> Bool {
             and if after is :slack_water(slack) {
               slack.season == counted
             } else {
-              after is :gathering
+              after is :gathering(some(kept))
+                and kept.starts_with(told)
                 and counted.results.size == counted.games
                 and story.crowning(counted) called
             }
         }
       } else {
-        after is :gathering
+        after == :gathering(told)
       }
   }
 }
@@ -222,7 +228,7 @@ spec fn is_rounded_up(left: Duration, seconds: Int) -> Bool {
 
 // Someone is here, but the turn is still open though none of them has anything to choose.
 spec fn Reef.is_stalled(self) -> Bool {
-  @stage is not :gathering and @has_someone_here() and not @is_waiting_for_someone()
+  @stage is not :gathering(_) and @has_someone_here() and not @is_waiting_for_someone()
 }
 
 // `choice` is `move`, with each name replaced by the seat that has it.
@@ -299,7 +305,7 @@ fn Reef.announce(edit self, mover: ClientId, text: Str) {
 
 pub fn Reef.join(edit self, client: ClientId, name: Name, key: Str) {
   elsewhere = "Pick another reef: join {name} REEF"
-  if @stage is not :gathering { fail refusal("A game is under way at {@name}. {elsewhere}") }
+  if @stage is not :gathering(_) { fail refusal("A game is under way at {@name}. {elsewhere}") }
   if @members.size >= max_players { fail refusal("{@name} is full. {elsewhere}") }
   if @names().has(name) { fail refusal("That name is taken at {@name}.") }
 
@@ -332,7 +338,7 @@ pub fn Reef.client_in(self, seat: Seat) -> ClientId? {
 // Gives the seat that has this key to `client`, in place of any client that had it.
 pub fn Reef.rejoin(edit self, client: ClientId, key: Str) {
   // No other seat changes, unless a break ends, or the reef gathers without those who aren't here.
-  claim if @stage is not :gathering or (old @stage) is :gathering {
+  claim if @stage is not :gathering(_) or (old @stage) is :gathering(_) {
     any seat in 0..(old @members).size {
       (old self).is_key_to(seat, key)
         and @members
@@ -364,7 +370,7 @@ pub fn Reef.rejoin(edit self, client: ClientId, key: Str) {
 
 pub fn Reef.leave(edit self, client: ClientId, departure: Departure) {
   // The client gives up its own seat, and nobody else's.
-  claim if @stage is not :gathering {
+  claim if @stage is not :gathering(_) {
     any seat in 0..(old @members).size {
       (old self).is_held_by(seat, :here(client))
         and @members
@@ -373,7 +379,7 @@ pub fn Reef.leave(edit self, client: ClientId, departure: Departure) {
   }
 
   // Being cut off never turns a seahorse wild.
-  claim if @stage is not :gathering {
+  claim if @stage is not :gathering(_) {
     every seat, was in old @members {
       was.presence is :away(:quit)
         or (was.presence == :here(client) and departure is :quit)
@@ -384,12 +390,12 @@ pub fn Reef.leave(edit self, client: ClientId, departure: Departure) {
   claim keeps_choices(old @stage, @stage)
 
   // If that deserts a game, the game is left just as it was, and its wait begins now.
-  claim if @stage is not :gathering and not @has_someone_here() {
+  claim if @stage is not :gathering(_) and not @has_someone_here() {
     @stage == old @stage and any Clock.monotonic() returned now { @last_left == now }
   }
 
   seat = @seat_of(client)
-  if @stage is :gathering {
+  if @stage is :gathering(_) {
     member = @members.remove(seat)
     return @announce(client, "{member.name} swims off. That leaves {@members.size}.")
   }
@@ -405,7 +411,8 @@ pub fn Reef.look(edit self, client: ClientId) {
   names = @names()
   var lines = List<Text>()
   match @stage {
-    :gathering => return @tell(seat, @gathering())
+    :gathering(none) => return @tell(seat, @gathering())
+    :gathering(some(ending)) => return @tell(seat, "{ending}\n{@gathering()}")
     :playing(played, in_season) => {
       lines.push(@briefing(seat))
       if in_season is some(season) and season.results.size > 0 {
@@ -485,7 +492,7 @@ pub fn Reef.start(edit self, client: ClientId, wanted: PlayerCount?, games: Game
       }
   }
 
-  if @stage is not :gathering { fail refusal("The game has already begun.") }
+  if @stage is not :gathering(_) { fail refusal("The game has already begun.") }
   hint = games.map(count => "season {count}") else "start"
   players = (wanted else PlayerCount.of(@members.size)) else fail refusal(@gathering(hint))
   if players < @members.size { fail refusal("{@members.size} have gathered. Type: {hint}") }
@@ -501,7 +508,7 @@ pub fn Reef.start(edit self, client: ClientId, wanted: PlayerCount?, games: Game
 }
 
 fn Reef.begin_game(edit self, take in_season: Season?) {
-  proved require @stage is :gathering, has_game_for(in_season, @members.size)
+  proved require @stage is :gathering(_), has_game_for(in_season, @members.size)
 
   claim @members == old @members
   claim @stage is :playing(played, season)
@@ -525,7 +532,7 @@ pub fn Reef.play(edit self, client: ClientId, move: Move) {
     any Reef.choose(_, seat, _) returned _ { (old self).is_held_by(seat, :here(client)) }
   }
 
-  if @stage is :gathering { fail refusal("The game hasn't begun. Type: start") }
+  if @stage is :gathering(_) { fail refusal("The game hasn't begun. Type: start") }
   if @stage is :slack_water(_) { fail refusal("The next game hasn't begun. Type: ready") }
 
   seat = @seat_of(client)
@@ -565,7 +572,7 @@ pub fn Reef.ready(edit self, client: ClientId) {
 // Leaves those who have yet to choose at most `hurried_time` to do so.
 pub fn Reef.hurry(edit self, client: ClientId) {
   // The sender has to be done, and so do at least half of the people who are here.
-  claim if @stage is :gathering {
+  claim if @stage is :gathering(_) {
     fails
   } else {
     any own in 0..@members.size {
@@ -597,7 +604,7 @@ pub fn Reef.hurry(edit self, client: ClientId) {
     }
   }
 
-  if @stage is :gathering { fail refusal("There's nobody to hurry.") }
+  if @stage is :gathering(_) { fail refusal("There's nobody to hurry.") }
 
   seat = @seat_of(client)
   if @stage.is_waiting_for(seat) { fail refusal("The others are waiting for you.") }
@@ -657,10 +664,10 @@ fn Reef.begin_turn(edit self) {
 
 pub fn Reef.is_out_of_time(self) -> Bool {
   claim result
-    == (@stage is not :gathering and any Clock.monotonic() returned now { now >= @turn_ends })
-  claim if succeeds and @stage is not :gathering { Clock.monotonic returned _ }
+    == (@stage is not :gathering(_) and any Clock.monotonic() returned now { now >= @turn_ends })
+  claim if succeeds and @stage is not :gathering(_) { Clock.monotonic returned _ }
 
-  @stage is not :gathering and Clock.monotonic() >= @turn_ends
+  @stage is not :gathering(_) and Clock.monotonic() >= @turn_ends
 }
 
 // Ends the turn if its time has run out.
@@ -681,21 +688,21 @@ pub fn Reef.call_time(edit self) {
 fn Reef.is_turn_ready(self) -> Bool {
   claim result == @is_stalled()
 
-  @stage is not :gathering and not @is_deserted() and @awaited().is_empty()
+  @stage is not :gathering(_) and not @is_deserted() and @awaited().is_empty()
 }
 
 // More than one turn may end, as when every person is linked and only wild seahorses are loose.
 fn Reef.end_turns_that_are_ready(edit self) {
   claim not @is_stalled()
   claim keeps_choices(old @stage, @stage)
-  claim if @stage is :gathering and (old @stage) is not :gathering {
+  claim if @stage is :gathering(_) and (old @stage) is not :gathering(_) {
     @members == only_here(old @members)
   } else {
     @members == seated_after(old @stage, @stage, old @members)
   }
 
   claim if not (old self).is_stalled() { @stage == old @stage and @members == old @members }
-  claim if @stage is not :gathering and not @has_someone_here() { @stage == old @stage }
+  claim if @stage is not :gathering(_) and not @has_someone_here() { @stage == old @stage }
   claim if is_same_turn(old @stage, @stage) { @turn_ends == old @turn_ends }
 
   while @is_turn_ready() {
@@ -719,13 +726,13 @@ fn Reef.end_turns_that_are_ready(edit self) {
 
 fn Reef.end_turn(edit self) {
   claim @stage.turns_to_go() < (old @stage).turns_to_go() and not is_same_turn(old @stage, @stage)
-  claim if @stage is :gathering { @members == only_here(old @members) }
+  claim if @stage is :gathering(_) { @members == only_here(old @members) }
 
   // A new game or a break waits for everyone who is here.
   claim if (old @stage) is :slack_water(_) or @stage is :slack_water(_) { not @is_stalled() }
 
-  match replace(edit @stage, :gathering) {
-    :gathering => panic("a game or a season is under way")
+  match replace(edit @stage, :gathering(none)) {
+    :gathering(_) => panic("a game or a season is under way")
     :playing(played, in_season) => @play_turn(played, in_season)
     :slack_water(slack) => {
       @turn_quitters_wild()
@@ -736,7 +743,7 @@ fn Reef.end_turn(edit self) {
 
 // This doesn't go through `announce`, since nobody may miss it and it happens once to a seat.
 fn Reef.turn_quitters_wild(edit self) {
-  proved require @stage is :gathering
+  proved require @stage is :gathering(_)
 
   claim @members == (old @members).map(member => after_break(member))
 
@@ -748,10 +755,10 @@ fn Reef.turn_quitters_wild(edit self) {
 }
 
 fn Reef.play_turn(edit self, before: Game, take in_season: Season?) {
-  proved require @stage is :gathering, before.turn is not :over
+  proved require @stage is :gathering(_), before.turn is not :over
   proved require is_dealt_for(before, @members.size), has_game_for(in_season, @members.size)
 
-  claim @members == if @stage is :gathering { only_here(old @members) } else { old @members }
+  claim @members == if @stage is :gathering(_) { only_here(old @members) } else { old @members }
   claim if @stage is :playing(now, season) {
     carries_on(before, now)
       and turns_left(now.turn) < turns_left(before.turn)
@@ -776,29 +783,33 @@ fn Reef.play_turn(edit self, before: Game, take in_season: Season?) {
 }
 
 fn Reef.end_game(edit self, finished: Game, take in_season: Season?) {
-  proved require @stage is :gathering,
+  proved require @stage is :gathering(_),
     finished.turn is :over,
     has_game_for(in_season, @members.size)
 
-  claim @members == if @stage is :gathering { only_here(old @members) } else { old @members }
+  claim @members == if @stage is :gathering(_) { only_here(old @members) } else { old @members }
   claim has_ended(finished.deal, old in_season, @stage)
   claim @stage is not :playing(_, _)
   claim if @stage is :slack_water(slack) { follows_game(old in_season, slack) }
 
   names = @names()
-  ending = story.ending(finished, names)
+  var ending = story.ending(finished, names)
   @tell_everyone("\n{ending}")
   if edit in_season is some(season) {
     season.record(finished)
-    @tell_everyone(story.totals(season, names))
+    totals = story.totals(season, names)
+    @tell_everyone(totals)
     if not season.is_over() {
       @stage = :slack_water(SlackWater { season, ending })
       return @begin_turn()
     }
 
-    @tell_everyone(story.crowning(season, names))
+    crowning = story.crowning(season, names)
+    @tell_everyone(crowning)
+    ending += "\n{totals}\n{crowning}"
   }
 
+  @stage = :gathering(ending)
   @members.retain(member => member.presence is :here(_))
   @tell_everyone("\n{@gathering()}")
 }

@@ -8,8 +8,12 @@ import ./season { Season }
 // working that out takes a search of every pairing.
 pub data SlackWater { season: Season, ending: Text, ready: List<Seat> = [] }
 
-// A game that was begun by `start` has no season. A break counts as a turn.
-pub type Stage = gathering | playing(game: Game, season: Season?) | slack_water(SlackWater)
+// A reef that gathers after a game keeps its ending as it was told, with a season's last standings
+// and champion. A game that was begun by `start` has no season. A break counts as a turn.
+pub type Stage =
+  | gathering(ending: Text?)
+  | playing(game: Game, season: Season?)
+  | slack_water(SlackWater)
 
 // Whether this seat has yet to choose.
 pub fn Stage.is_waiting_for(self, seat: Seat) -> Bool {
@@ -21,7 +25,7 @@ pub fn Stage.is_waiting_for(self, seat: Seat) -> Bool {
       or (self is :slack_water(slack) and not slack.ready.has(seat)))
 
   match self {
-    :gathering => false
+    :gathering(_) => false
     :playing(played, _) => played.is_waiting_for(seat)
     :slack_water(slack) => not slack.ready.has(seat)
   }
@@ -30,7 +34,7 @@ pub fn Stage.is_waiting_for(self, seat: Seat) -> Bool {
 // This stage can be played to its end by this many seahorses.
 pub spec fn Stage.is_playable_by(self, players: Int) -> Bool {
   match self {
-    :gathering => true
+    :gathering(_) => true
     :playing(played, in_season) => played.turn is not :over
       and is_dealt_for(played, players)
       and has_game_for(in_season, players)
@@ -54,7 +58,7 @@ pub spec fn has_game_for(in_season: Season?, players: Int) -> Bool {
 // The most turns that are still to come, counting this one. A game and a break take up to eight.
 pub spec fn Stage.turns_to_go(self) -> Int {
   match self {
-    :gathering => 0
+    :gathering(_) => 0
     :playing(played, none) => turns_left(played.turn)
     :playing(played, some(season)) => turns_left(played.turn) + 8 * (games_left(season) - 1)
     :slack_water(slack) => 8 * games_left(slack.season)
@@ -68,7 +72,7 @@ pub proof fn ends_within_72_turns(stage: Stage, players: Size) {
   require stage.is_playable_by(players)
 
   claim 0 <= stage.turns_to_go() <= 72
-  claim (stage.turns_to_go() == 0) == (stage is :gathering)
+  claim (stage.turns_to_go() == 0) == (stage is :gathering(_))
 }
 
 // The rest compare a reef's stage before and after one thing happens there.
@@ -87,11 +91,11 @@ pub spec fn ends_break(before: Stage, after: Stage) -> Bool {
 // Only the end of one of its games can change a season or end it.
 pub spec fn keeps_season(before: Stage, after: Stage) -> Bool {
   match (before, after) {
-    (:gathering, _) => true
+    (:gathering(_), _) => true
     (:playing(_, was), :playing(_, now)) => now == was
     (:playing(_, _), _) => true
     (:slack_water(was), :slack_water(now)) => now.season == was.season and now.ending == was.ending
     (:slack_water(was), :playing(_, now)) => now == was.season
-    (:slack_water(_), :gathering) => false
+    (:slack_water(_), :gathering(_)) => false
   }
 }
