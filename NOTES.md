@@ -1,10 +1,12 @@
 # Notes
 
 ## Open questions about the spec
-- Should everyone hear a repeated `hurry`? The ticket tells everyone of each one, but then one player
-  could bury the others in lines, which an earlier ticket called a fault, and get a slow reader cut off.
-  For now, everyone hears each person's first `hurry` of a turn or a break, and a repeat is answered to
-  its sender alone. A repeat never changes the time left.
+- May someone be cut off for not reading? A client that leaves so much unread that its machine takes
+  nothing more for 40 seconds is now cut off, though it may be alive. The system has one time limit for
+  that and for a dead machine, so keeping it would mean waiting minutes for some dead ones.
+- May a full server close a silent connection in under five seconds? In a flood, it closes some of the
+  newest that have typed nothing, as it always has. Otherwise silent strangers could keep a key out for as
+  long as they kept arriving, against rule 8.
 
 ## Rules that must always hold
 1. Nobody is linked to more than one partner at a time.
@@ -32,7 +34,7 @@
 ## Other rules that a player would notice
 - A name is 1 to 16 ASCII letters or digits, and is unique at its reef. Capitals are ignored.
   No seahorse or reef may be called `you`.
-- Anyone at a reef may start its game or season. Nobody can join a reef during either, or watch it.
+- Nobody can join a reef during a game or a season, or watch it.
 - You may change your choice until the turn ends. Whoever hasn't chosen by then rests.
 - Everyone can see who has yet to choose, but resting looks the same as inviting.
 - During a game, `look` and `rejoin` list every dance so far, and then your latest accepted choice in
@@ -54,8 +56,8 @@
 - No break-up causes another. Every pair is judged at once, against the links as they were made.
 - With an odd number of players, one seahorse ends up alone and scores nothing. It would rather have
   anybody than nobody, so it can still break up a pair.
-- A player who drops out keeps their seat until the game or the season ends, isn't waited for, and is
-  linked and scored like anyone else. At any other time, dropping out frees the name.
+- A player who drops out keeps their seat until the game or the season ends, and is linked and scored
+  like anyone else. At any other time, dropping out frees the name.
 - The server looks at its clock twice a second, so a turn, a break or a deserted game can last that much
   longer. With a crowd at other reefs, it may be up to five seconds.
 - The key of someone who typed `quit` works for as long as their game is kept, or in a season until the
@@ -78,5 +80,4 @@
   a line, perhaps that they were silent for too long.
 - A refused command gets a line that begins with `!`, and changes nothing.
 - A connection is closed after a line of over 256 bytes, five silent minutes before joining, or
-  falling 64 KB behind in reading. So is one that has left so much unread that its machine takes nothing
-  more for 40 seconds, since the server can't tell that from a dead one.
+  falling 64 KB behind in reading. So is one whose machine has had no room for more for 40 seconds.

@@ -10,7 +10,9 @@ only if nobody in your pair would rather be with someone who would rather be wit
     tmp/main --listen 127.0.0.1:7000
 
 `--turn-time 45s` changes how long players have for each turn or break, which is two minutes by default. To
-let other machines in, listen on `0.0.0.0:7000`. Nothing is encrypted, and nothing is saved.
+let other machines in, listen on `0.0.0.0:7000`. Nothing is encrypted, and nothing is saved, so a restart
+loses every reef, game, season and key.
+
 The server takes about 1,600 connections for each GB of memory, or fewer if it's short of file descriptors.
 It goes by the machine's or the container's memory, unless you set a limit like `STET_MEMORY=1G`.
 Nobody who has joined is dropped for silence. So silent people can keep a reef's ten seats, and their
@@ -49,7 +51,11 @@ seahorses will play with you:
 4. **The tide turns.** Any two who would both rather be together break up their pairs. If yours lasts,
    you score 1 point for your last choice, and 1 more for each place above that.
 
-A turn ends once everyone has chosen, or its time is up.
+Anyone at a reef may start its game or season, without asking the others. Each connection counts as a
+person, even if one person has several.
+
+A turn ends once everyone who is there has chosen, or its time is up. No turn waits for someone who is cut
+off. A choice counts for the turn in which it arrives, so one that just misses a turn is taken for the next.
 
 ### Hurrying a dawdler
 
@@ -84,7 +90,8 @@ still win, but your key no longer works.
 Here a whole season, with its breaks, counts as one game.
 
 If your machine stops answering, you count as cut off within 90 seconds, and usually after about 40. An
-outage of under 15 seconds cuts nobody off, and nor does typing nothing once you've joined.
+outage of under 15 seconds cuts nobody off, though several in quick succession can. Once you've joined,
+you're never cut off for typing nothing.
 
 When a game's last connection ends, the game is kept for two minutes. Every key to it works, and nobody
 can join its reef. A rejoin ends that wait, and being deserted again begins a new one. While nobody is
@@ -199,10 +206,10 @@ of them:
 - Checked each time: A game that's pushed out has nobody at it.
 - Only tested: that a game is kept until it's abandoned or pushed out, that it vanishes then, and which 100
   are kept. src/comeback.tests compares random comings and goings with a model.
-- Proved: When the server's own code makes room, it closes nobody who has a seat.
-- Only tested: that its listener doesn't either, that a `join` can't take the room that's kept for keys, and
-  that those who don't use it are cleared out. src/main.tests tries a key after random crowds of strangers,
-  and test/full.py fills the built server.
+- Proved: When the server's own code makes room, it closes nobody on its list of those who have seats.
+- Only tested: that this list is right, that the listener closes none of them either, that a `join` can't
+  take the room that's kept for keys, and that those without a seat are cleared out of it. src/main.tests
+  tries a key after random crowds of strangers, and test/full.py fills the built server.
 - Proved: The limit on announcing comings and goings lets at most 30 through in any 60 seconds. It only
   holds one back if the last 30 came within that time, and then doesn't count it.
 - Only tested: that every coming and going goes through that limit, that a reef never starts its count
