@@ -1155,3 +1155,96 @@ test "a reef that's gathering shows how its last game or season ended" with scen
     expect told.contains("Gathered at lagoon: cy.") and not told.contains("The tide turns")
   })
 }
+
+test "eight players may each invite two in a morning" with scenarios {
+  with_server(() => {
+    for name in six[..] + ["gus", "hal"] { _ = send(name, "join {name}") }
+    expect send("ann", "start").contains("\nInvite up to 2. ")
+    expect send("ann", "invite bo cy di to sway") == "! You can invite only 2 in a morning.\n"
+  })
+}
+
+test "nine players may each invite three, and a refused invitation leaves the last one standing"
+    with scenarios {
+  with_server(() => {
+    for name in six[..] + ["gus", "hal", "ivy"] { _ = send(name, "join {name}") }
+    expect send("ann", "start").contains("\nInvite up to 3. ")
+    expect send("ann", "invite bo cy di to sway").starts_with("Chosen, in secret.")
+    expect send("ann", "invite bo cy di ed to sway") == "! You can invite only 3 in a morning.\n"
+    expect send("ann", "invite ann to sway") == "! You can't choose yourself.\n"
+    expect send("ann", "look").contains("\nYou have chosen: invite bo cy di to sway\n")
+  })
+}
+
+test "the linked can only watch, and nobody can reach for them" with scenarios {
+  with_server(() => {
+    start_game()
+    for _ in 0..3 { everyone_rests() }
+    _ = send("ann", "link bo")
+    _ = send("bo", "link ann")
+    for name in six[2..] { _ = send(name, "rest") }
+    told = receive("ann")
+    expect told.contains("wave 2 of 4")
+    expect told.ends_with("\nYou hold bo's tail. Watch the others.\n")
+    for line in ["rest", "link cy"] {
+      expect send("ann", line) == "! You're linked, and a link is for good.\n"
+    }
+
+    _ = receive("cy")
+    expect send("cy", "link ann") == "! That seahorse is already linked.\n"
+    expect send("cy", "link") == "! Type: link NAME\n"
+  })
+}
+
+test "the current pairs seven who only rest by their seats, and leaves the last alone"
+    with scenarios {
+  with_server(() => {
+    seven = six[..] + ["gus"]
+    for name in seven { _ = send(name, "join {name}") }
+    _ = send("ann", "start")
+    for _ in 0..6 {
+      for name in seven { _ = send(name, "rest") }
+    }
+
+    swept = """
+      The current sweeps ann and bo together.
+      The current sweeps cy and di together.
+      The current sweeps ed and flo together.
+      """
+    replies = seven.map(name => send(name, "rest"))
+    for seat, name in seven {
+      told = replies[seat] + receive(name)
+      expect told.contains("\n{swept}\n\n~~~ The tide turns ~~~\n")
+      expect told.lines().any(row => row.words().list() is ["gus", "0", "alone", ..])
+    }
+  })
+}
+
+test "a key works in capitals" with scenarios {
+  with_server(() => {
+    rejoins = six.map(name => join_for_key(name))
+    _ = send("ann", "start")
+    close("bo")
+    wait(1s)
+    expect send("bo", rejoins[1].upper_ascii()).starts_with("{words.greeting}\nbo is back.\n")
+  })
+}
+
+test "a line may have 256 bytes, and no more" with scenarios {
+  with_server(() => {
+    _ = send("ann", "join ann")
+    expect send("ann", "look".pad_end(256)).starts_with("Gathered at lagoon: ann.\n")
+    reply = write_bytes("ann", "{"look".pad_end(257)}\n", 1s)
+    expect reply.bytes() == "That line was too long.\n" and reply.is_closed()
+  })
+}
+
+test "a turn time under a second or over a day exits with 2, and an address in use with 1"
+    with scenarios {
+  with_server(() => {
+    for (turn_time, exit_code) in [("999ms", 2), ("25h", 2), ("1s", 1), ("24h", 1)] {
+      second = scenarios.run_command("--listen 127.0.0.1:8090 --turn-time {turn_time}")
+      expect second.exit_code == exit_code
+    }
+  })
+}
