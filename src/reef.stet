@@ -409,35 +409,18 @@ pub fn Reef.leave(edit self, client: ClientId, departure: Departure) {
 pub fn Reef.look(edit self, client: ClientId) {
   seat = @seat_of(client)
   names = @names()
-  var lines = List<Text>()
-  match @stage {
-    :gathering(none) => return @tell(seat, @gathering())
-    :gathering(some(ending)) => return @tell(seat, "{ending}\n{@gathering()}")
+  shown = match @stage {
+    :gathering(ending) => story.gathering_look(ending, @name, names)
     :playing(played, in_season) => {
-      lines.push(@briefing(seat))
-      if in_season is some(season) and season.results.size > 0 {
-        lines.push(story.totals(season, names))
-      }
-
-      lines.append(story.recap(view.of(played, seat), names))
+      seconds = @seconds_left(Clock.monotonic())
+      story.game_look(view.of(played, seat), in_season, names, seconds, @awaited())
     }
     :slack_water(slack) => {
-      lines = ["\n{slack.ending}", story.totals(slack.season, names), @briefing(seat)]
+      story.break_look(slack, names, @seconds_left(Clock.monotonic()), @awaited())
     }
   }
 
-  @tell(seat, (lines + [@waiting_text()]).join("\n"))
-}
-
-// `hint` is the command that it suggests.
-fn Reef.gathering(self, hint: Str = "start") -> Text {
-  next = if @members.size < min_players {
-    "Wait for {min_players}, or let wild seahorses fill in. Type: {hint} {min_players}"
-  } else {
-    "Anyone may begin. Type: {hint}"
-  }
-
-  "Gathered at {@name}: {@names().join(", ")}.\n{next}"
+  @tell(seat, shown)
 }
 
 fn Reef.current_game(self) -> read Game {
@@ -447,18 +430,6 @@ fn Reef.current_game(self) -> read Game {
 
 fn Reef.seconds_left(self, now: MonotonicTime) -> Int {
   max((@turn_ends - now).ms().ceil_div(1000), 0)
-}
-
-fn Reef.briefing(self, seat: Seat) -> Text {
-  time_left = "({story.time_left(@seconds_left(Clock.monotonic()))})"
-  if @stage is :slack_water(slack) {
-    return "\n{story.break_heading}  {time_left}\n{story.break_prompt(slack.season)}"
-  }
-
-  seen = view.of(@current_game(), seat)
-  names = @names()
-  heading = "{story.heading(seen.turn)}  {time_left}"
-  "\n{heading}\n{story.standing(seen, names)}\n{story.prompt(seen, names)}"
 }
 
 // The people who have yet to choose. Nobody waits for one who is away.
@@ -472,11 +443,6 @@ fn Reef.awaited(self) -> List<Name> {
   }
 
   names
-}
-
-fn Reef.waiting_text(self) -> Text {
-  names = @awaited()
-  if names.is_empty() { "Waiting for no one." } else { "Waiting for {names.join(", ")}." }
 }
 
 // Begins a season of `games`, or else a single game. If `wanted` is more than have gathered, wild
@@ -494,7 +460,8 @@ pub fn Reef.start(edit self, client: ClientId, wanted: PlayerCount?, games: Game
 
   if @stage is not :gathering(_) { fail refusal("The game has already begun.") }
   hint = games.map(count => "season {count}") else "start"
-  players = (wanted else PlayerCount.of(@members.size)) else fail refusal(@gathering(hint))
+  players = (wanted else PlayerCount.of(@members.size))
+    else fail refusal(story.gathering(@name, @names(), hint))
   if players < @members.size { fail refusal("{@members.size} have gathered. Type: {hint}") }
 
   begun = games.map(count => "a season of {count} games") else "the game"
@@ -546,7 +513,11 @@ pub fn Reef.play(edit self, client: ClientId, move: Move) {
     fail refusal(story.foul_text(foul, view.of(@current_game(), seat), @names()))
   }
 
-  if @awaited().size > 0 { @tell(seat, "Chosen, in secret. {@waiting_text()}") }
+  awaited = @awaited()
+  if awaited.size > 0 {
+    @tell(seat, "Chosen, in secret. {story.waiting_for(awaited)}")
+  }
+
   @end_turns_that_are_ready()
 }
 
@@ -565,7 +536,8 @@ pub fn Reef.ready(edit self, client: ClientId) {
   seat = @seat_of(client)
   :slack_water(slack) = edit @stage else fail refusal("There's nothing to be ready for.")
   slack.ready.push_unique(seat)
-  if @awaited().size > 0 { @tell(seat, "Ready. {@waiting_text()}") }
+  awaited = @awaited()
+  if awaited.size > 0 { @tell(seat, "Ready. {story.waiting_for(awaited)}") }
   @end_turns_that_are_ready()
 }
 
@@ -653,13 +625,25 @@ fn Reef.begin_turn(edit self) {
   @hurriers.clear()
   for seat in 0..@members.size {
     if @members[seat].presence is not :wild {
-      @tell(seat, @briefing(seat))
+      @brief(seat)
     } else if @stage is :playing(played, _) and played.is_waiting_for(seat) {
       var rng = chance.new_generator()
       choice = wild.choose(view.of(played, seat), edit rng)
       @choose(seat, choice) catch _ { panic("a wild seahorse's choice is legal") }
     }
   }
+}
+
+// Tells this seat of the turn or the break that has just begun.
+fn Reef.brief(edit self, seat: Seat) {
+  seconds = @seconds_left(Clock.monotonic())
+  briefing = if @stage is :slack_water(slack) {
+    story.break_briefing(slack.season, seconds)
+  } else {
+    story.turn_briefing(view.of(@current_game(), seat), @names(), seconds)
+  }
+
+  @tell(seat, briefing)
 }
 
 pub fn Reef.is_out_of_time(self) -> Bool {
@@ -811,5 +795,5 @@ fn Reef.end_game(edit self, finished: Game, take in_season: Season?) {
 
   @stage = :gathering(ending)
   @members.retain(member => member.presence is :here(_))
-  @tell_everyone("\n{@gathering()}")
+  @tell_everyone("\n{story.gathering(@name, @names())}")
 }

@@ -1,16 +1,65 @@
-// Puts a game into words. `names` has a name for each seat. Only `ending` is given the game itself,
-// and the rest know just what's in one player's View, or a season's results.
+// Lays out what players read at a reef. `names` has a name for each seat. Only `ending` is given
+// the game itself. The rest know just what's in one player's View, or what the whole reef can see.
 import ./command { Name }
-import ./deal { Seat }
+import ./deal { Seat, min_players }
 import ./game { Choice, Foul, Game, Step, Turn }
 import ./harmony
 import ./links { Links }
 import ./seahorse { Look }
 import ./season { Season }
+import ./stage { SlackWater }
 import ./verdict
 import ./view { Glow, Other, View, Wish }
 
-pub fn heading(turn: Turn) -> Text {
+// `look` has an answer for each stage. `ending` is that of the reef's last game.
+pub fn gathering_look(ending: Text?, reef: Name, names: [Name]) -> Text {
+  if ending is some(told) { "{told}\n{gathering(reef, names)}" } else { gathering(reef, names) }
+}
+
+pub fn game_look(
+  seen: View,
+  in_season: Season?,
+  names: [Name],
+  seconds: Int,
+  awaited: [Name],
+) -> Text {
+  var lines: List<Text> = [turn_briefing(seen, names, seconds)]
+  if in_season is some(season) and season.results.size > 0 { lines.push(totals(season, names)) }
+  lines.append(recap(seen, names))
+  lines.push(waiting_for(awaited))
+  lines.join("\n")
+}
+
+pub fn break_look(slack: SlackWater, names: [Name], seconds: Int, awaited: [Name]) -> Text {
+  briefing = break_briefing(slack.season, seconds)
+  "\n{slack.ending}\n{totals(slack.season, names)}\n{briefing}\n{waiting_for(awaited)}"
+}
+
+// Who has gathered, and how to begin. `hint` is the command that it suggests.
+pub fn gathering(reef: Name, names: [Name], hint: Str = "start") -> Text {
+  next = if names.size < min_players {
+    "Wait for {min_players}, or let wild seahorses fill in. Type: {hint} {min_players}"
+  } else {
+    "Anyone may begin. Type: {hint}"
+  }
+
+  "Gathered at {reef}: {names.join(", ")}.\n{next}"
+}
+
+// What a player is told as a morning or a wave begins.
+pub fn turn_briefing(seen: View, names: [Name], seconds: Int) -> Text {
+  "\n{heading(seen.turn)}  ({time_left(seconds)})\n{standing(seen, names)}\n{prompt(seen, names)}"
+}
+
+pub fn break_briefing(season: Season, seconds: Int) -> Text {
+  "\n~~~ Slack water ~~~  ({time_left(seconds)})\n{next_game(season)} is next. Type: ready"
+}
+
+pub fn waiting_for(awaited: [Name]) -> Text {
+  if awaited.is_empty() { "Waiting for no one." } else { "Waiting for {awaited.join(", ")}." }
+}
+
+fn heading(turn: Turn) -> Text {
   match turn {
     :morning(morning) => "~~~ Morning {morning} of {game.dance_mornings + 1} ~~~"
     :wave(wave) => "~~~ The last morning, wave {wave} of {game.waves} ~~~"
@@ -18,14 +67,14 @@ pub fn heading(turn: Turn) -> Text {
   }
 }
 
-pub fn time_left(seconds: Int) -> Text { "{seconds.with_noun("second", "seconds")} left" }
+fn time_left(seconds: Int) -> Text { "{seconds.with_noun("second", "seconds")} left" }
 
 pub fn hurry_call(sender: Name, seconds: Int, awaited: [Name]) -> Text {
   "{sender} says hurry! {time_left(seconds)} for {awaited.join(", ")}."
 }
 
 // What the player knows of each seahorse, as a table in the order of their ranking.
-pub fn standing(seen: View, names: [Name]) -> Text {
+fn standing(seen: View, names: [Name]) -> Text {
   var rows: List<List<Text>> = [["", "seahorse", "looks", "is known to want", "toward you"]]
   for place, other in seen.others {
     rows.push([
@@ -55,7 +104,7 @@ fn toward_viewer(seen: View, other: Other, names: [Name]) -> Text {
 }
 
 // What the player can do in this turn.
-pub fn prompt(seen: View, names: [Name]) -> Text {
+fn prompt(seen: View, names: [Name]) -> Text {
   if seen.partner is some(partner) { return "You hold {names[partner]}'s tail. Watch the others." }
   if seen.turn is :wave(_) { return "Reach for a tail. Type: link NAME, or rest" }
 
@@ -64,7 +113,7 @@ pub fn prompt(seen: View, names: [Name]) -> Text {
 }
 
 // A line for every dance so far, and one for what the player has chosen in this turn.
-pub fn recap(seen: View, names: [Name]) -> List<Text> {
+fn recap(seen: View, names: [Name]) -> List<Text> {
   var lines = List<Text>()
   for morning in 1..=game.dance_mornings {
     for line in dance_lines(seen.steps_on(morning), names) {
@@ -211,10 +260,6 @@ fn pairs_text(linked: Links, names: [Name]) -> Text {
 }
 
 pub fn game_heading(season: Season) -> Text { "~~~ {next_game(season)} ~~~" }
-
-pub const break_heading = "~~~ Slack water ~~~"
-
-pub fn break_prompt(season: Season) -> Text { "{next_game(season)} is next. Type: ready" }
 
 fn next_game(season: Season) -> Text { "Game {season.results.size + 1} of {season.games}" }
 
