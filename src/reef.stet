@@ -9,9 +9,7 @@ import ./harmony
 import ./links { keeps_links }
 import ./notices { Notices }
 import ./season { GameCount, Season, adds_game }
-import ./stage {
-  SlackWater, Stage, ends_break, has_game_for, is_dealt_for, is_same_turn, keeps_season,
-}
+import ./stage { SlackWater, Stage, ends_break, has_game_for, is_same_turn, keeps_season }
 import ./story
 import ./view
 import ./wild
@@ -150,8 +148,8 @@ spec fn has_ended(dealt: Deal, in_season: Season?, after: Stage) -> Bool {
 }
 
 // This break has just begun, after one more game of the season.
-spec fn follows_game(in_season: Season?, slack: SlackWater) -> Bool {
-  in_season is some(season)
+spec fn follows_game(before: Stage, slack: SlackWater) -> Bool {
+  before is :playing(_, some(season))
     and slack.season.games == season.games
     and slack.season.results.size == season.results.size + 1
     and slack.ready.is_empty()
@@ -475,7 +473,12 @@ pub fn Reef.start(edit self, client: ClientId, wanted: PlayerCount?, games: Game
 }
 
 fn Reef.begin_game(edit self, take in_season: Season?) {
-  proved require @stage is :gathering(_), has_game_for(in_season, @members.size)
+  // It follows a gathering, or a break of this season whose quitters have gone wild.
+  proved require @stage is :gathering(_)
+    or (@stage is :slack_water(slack)
+      and in_season == slack.season
+      and every member in @members { member.presence is not :away(:quit) })
+  proved require has_game_for(in_season, @members.size)
 
   claim @members == old @members
   claim @stage is :playing(played, season)
@@ -715,69 +718,70 @@ fn Reef.end_turn(edit self) {
   // A new game or a break waits for everyone who is here.
   claim if (old @stage) is :slack_water(_) or @stage is :slack_water(_) { not @is_stalled() }
 
-  match replace(edit @stage, :gathering(none)) {
+  match @stage {
     :gathering(_) => panic("a game or a season is under way")
-    :playing(played, in_season) => @play_turn(played, in_season)
-    :slack_water(slack) => {
-      @turn_quitters_wild()
-      @begin_game(slack.season)
-    }
+    :playing(_, _) => @play_turn()
+    :slack_water(_) => @end_break()
   }
 }
 
-// This doesn't go through `announce`, since nobody may miss it and it happens once to a seat.
-fn Reef.turn_quitters_wild(edit self) {
-  proved require @stage is :gathering(_)
-
-  claim @members == (old @members).map(member => after_break(member))
-
-  for seat in 0..@members.size {
-    if @members[seat].presence is not :away(:quit) { continue }
-    @members[seat] = Member { name: @members[seat].name, presence: :wild }
-    @tell_everyone("{@members[seat].name} has gone wild.")
-  }
-}
-
-fn Reef.play_turn(edit self, before: Game, take in_season: Season?) {
-  proved require @stage is :gathering(_), before.turn is not :over
-  proved require is_dealt_for(before, @members.size), has_game_for(in_season, @members.size)
+fn Reef.play_turn(edit self) {
+  proved require @stage is :playing(_, _)
 
   claim @members == if @stage is :gathering(_) { only_here(old @members) } else { old @members }
-  claim if @stage is :playing(now, season) {
-    carries_on(before, now)
-      and turns_left(now.turn) < turns_left(before.turn)
-      and season == old in_season
+  claim if (old @stage) is :playing(was, _) and @stage is :playing(now, _) {
+    turns_left(now.turn) < turns_left(was.turn)
   }
 
-  claim @stage is :playing(_, _) or has_ended(before.deal, old in_season, @stage)
-  claim if @stage is :slack_water(slack) { follows_game(old in_season, slack) }
+  claim if @stage is :slack_water(slack) { follows_game(old @stage, slack) }
 
+  before = @current_game()
   var after = copy before
   after.end_turn()
 
   names = @names()
-  for seat in 0..names.size {
-    @tell(seat, "\n{story.news(view.of(before, seat), view.of(after, seat), names)}")
-  }
+  news = List.filled_by(
+    names.size,
+    seat => story.news(view.of(before, seat), view.of(after, seat), names),
+  )
+  for seat, text in news { @tell(seat, "\n{text}") }
 
-  if after.turn is :over { return @end_game(after, in_season) }
+  if after.turn is :over { return @end_game(after) }
 
-  @stage = :playing(after, in_season)
+  :playing(played, _) = edit @stage else panic("a game is under way")
+  played = after
   @begin_turn()
 }
 
-fn Reef.end_game(edit self, finished: Game, take in_season: Season?) {
-  proved require @stage is :gathering(_),
-    finished.turn is :over,
-    has_game_for(in_season, @members.size)
+// Whoever has quit goes wild, and the season's next game begins.
+fn Reef.end_break(edit self) {
+  proved require @stage is :slack_water(_)
+
+  claim @stage is :playing(played, _) and played.turn == :morning(1)
+  claim not @is_stalled()
+
+  for seat in 0..@members.size {
+    if @members[seat].presence is not :away(:quit) { continue }
+    @members[seat] = Member { name: @members[seat].name, presence: :wild }
+
+    // This doesn't go through `announce`, since nobody may miss it and it happens once to a seat.
+    @tell_everyone("{@members[seat].name} has gone wild.")
+  }
+
+  @begin_game(@stage.season())
+}
+
+// `finished` is the game under way, with its last turn played. A stage never holds a finished game.
+fn Reef.end_game(edit self, finished: Game) {
+  proved require @stage is :playing(played, _) and finished.deal == played.deal
+  proved require finished.turn is :over
 
   claim @members == if @stage is :gathering(_) { only_here(old @members) } else { old @members }
-  claim has_ended(finished.deal, old in_season, @stage)
   claim @stage is not :playing(_, _)
-  claim if @stage is :slack_water(slack) { follows_game(old in_season, slack) }
+  claim if @stage is :slack_water(slack) { follows_game(old @stage, slack) }
 
   names = @names()
-  var ending = story.ending(finished, names)
+  var ending = story.ending(finished, names), in_season = @stage.season()
   @tell_everyone("\n{ending}")
   if edit in_season is some(season) {
     season.record(finished)

@@ -15,6 +15,14 @@ pub type Stage =
   | playing(game: Game, season: Season?)
   | slack_water(SlackWater)
 
+pub fn Stage.season(self) -> Season? {
+  match self {
+    :gathering(_) => none
+    :playing(_, in_season) => in_season
+    :slack_water(slack) => slack.season
+  }
+}
+
 // Whether this seat has yet to choose.
 pub fn Stage.is_waiting_for(self, seat: Seat) -> Bool {
   require self is not :playing(played, _) or seat < played.players()
@@ -43,7 +51,7 @@ pub spec fn Stage.is_playable_by(self, players: Int) -> Bool {
 }
 
 // Without a harmony to name, telling the ending would panic, and the game could never finish.
-pub spec fn is_dealt_for(played: Game, players: Int) -> Bool {
+spec fn is_dealt_for(played: Game, players: Int) -> Bool {
   played.deal.rankings.size == players and harmony.find(played.deal.rankings) is not none
 }
 
