@@ -5,6 +5,7 @@ import clock { FakeRandom }
 import codec
 import tasks
 import ./clients { ask, connect, disconnect, receive }
+import ./helpers/replies { ranking_in }
 import ./reef { ClientId }
 import ./sea { Shared }
 
@@ -114,11 +115,6 @@ fn Model.wait(edit self, seconds: Int) {
 }
 
 fn key_of(who: Int) -> List<u8> { List.filled(16, u8(who)) }
-
-fn ranking_in(told: Str) -> List<Text> {
-  rows = told.lines().filter(line => line.starts_with("  ") and line.trim()[0].is_digit())
-  rows.first_items(5).map(row => Text(row.words().get(1) else panic("a row has a name")))
-}
 
 // `rankings` has the first that each person was shown in each game. `points` has each seat's, for
 // each finished game, as its ending gave them.

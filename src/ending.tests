@@ -2,6 +2,7 @@
 // be shown what those who were there were told as its last game ended, and nothing else.
 import clock { FakeRandom }
 import ./clients { ask, connect, disconnect, receive }
+import ./helpers/replies { rejoin_line_in }
 import ./reef { ClientId }
 import ./sea { Shared }
 import ./talk
@@ -44,9 +45,9 @@ fn World.arrive(edit self, who: Who) {
     if replace(edit @people[who].client, client) is some(replaced) { disconnect(replaced) }
   } else if is_gathering() {
     joiner = connect()
-    advice = ask(joiner, "join p{who}").cut_text("type: ").1 else panic("a key is given")
-    (rejoin, shown) = advice.cut('\n')
-    @expect_ending_first(shown else panic("more follows the key"))
+    welcome = ask(joiner, "join p{who}")
+    rejoin = rejoin_line_in(welcome)
+    @expect_ending_first(welcome.cut_text("{rejoin}\n").1 else panic("more follows the key"))
     @people[who] = Person { client: joiner, rejoin }
   }
 }

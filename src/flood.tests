@@ -2,6 +2,7 @@
 // lines that a plain model of the limit allows, and they have to get their own answers in full.
 import clock { FakeRandom }
 import ./clients { ask, connect, disconnect, receive }
+import ./helpers/replies { rejoin_line_in }
 import ./reef { ClientId }
 import ./sea { Shared }
 
@@ -70,7 +71,7 @@ fn World.arrive(edit self, who: Who) {
 
   [welcome, advice, gathered, _] = ask(client, "join {name}").lines() else panic("it's cut short")
   expect welcome == "Welcome to lagoon, {name}." and gathered.contains(name)
-  @pests[who] = Pest { name, client, rejoin: advice.cut_text("type: ").1 }
+  @pests[who] = Pest { name, client, rejoin: rejoin_line_in(advice) }
   @expect_notice("{name} swims in. That makes {@gathered()}.")
 }
 

@@ -1,6 +1,7 @@
 // These tests run the real main on a simulated network and clock.
 import tasks
 import server/scenarios { checkpoint, close, send_sigterm, wait, write_bytes, write_bytes_until }
+import ./helpers/replies { key_in, ranking_in, rejoin_line_in }
 import ./words
 
 fn with_server(scenario: fn()) {
@@ -227,21 +228,9 @@ test "a game in which nobody types still ends, and then the clock stops" with sc
   })
 }
 
-// Joins, and returns the line that takes the seat back.
-fn join_for_key(name: Str) -> Text {
-  line = send(name, "join {name}").lines().first_where(line => line.contains("rejoin"))
-    else panic("no key was given")
-  line.cut_text("type: ").1 else panic("no command was given")
-}
-
-fn ranking_in(told: Str) -> List<Text> {
-  rows = told.lines().filter(line => line.starts_with("  ") and line.trim()[0].is_digit())
-  rows.map(row => Text(row.words().get(1) else panic("a row has a name")))
-}
-
 test "a key gets a seat back, with the same ranking and choice" with scenarios {
   with_server(() => {
-    rejoin = join_for_key("ann")
+    rejoin = rejoin_line_in(send("ann", "join ann"))
     _ = send("bo", "join bo")
     ranking = ranking_in(send("ann", "start 6\ninvite bo to flash"))
     expect ranking.size == 5
@@ -260,7 +249,7 @@ test "a key gets a seat back, with the same ranking and choice" with scenarios {
 
 test "when a key is used on several connections at once, only one keeps the seat" with scenarios {
   with_server(() => {
-    rejoin = join_for_key("ann")
+    rejoin = rejoin_line_in(send("ann", "join ann"))
     _ = send("ann", "start 6")
     _ = simulate(only: [], () => tasks.map_index(2, i => send("new{i}", rejoin)))
     wait(5s)
@@ -269,17 +258,15 @@ test "when a key is used on several connections at once, only one keeps the seat
   })
 }
 
-fn key_for(connection: Str, joining: Str) -> Text {
-  told = send(connection, "join {joining}")
-  line = told.lines().first_where(line => line.contains("rejoin")) else panic("no key was given")
-  line.words().last() else panic("the line has words")
+fn join_for_key(connection: Str, joining: Str) -> Text {
+  key_in(send(connection, "join {joining}"))
 }
 
 test "only a seat's whole key, at its own reef, takes it over" with scenarios {
   with_server(() => {
-    key = key_for("ann", "ann")
-    elsewhere = key_for("twin", "ann cove")
-    stale = key_for("bo", "bo")
+    key = join_for_key("ann", "ann")
+    elsewhere = join_for_key("twin", "ann cove")
+    stale = join_for_key("bo", "bo")
     close("bo")
     wait(1s)
     expect key.size == 32 and Set.of([key, elsewhere, stale]).size == 3
@@ -312,7 +299,7 @@ test "only a seat's whole key, at its own reef, takes it over" with scenarios {
 test "a key is only shown to its owner, and ends with the game that they left" with scenarios {
   with_server(() => {
     _ = send("ann", "join ann")
-    key = key_for("bo", "bo")
+    key = join_for_key("bo", "bo")
     var told = send("ann", "start 6")
     _ = send("new", "rejoin lagoon {key}")
     close("new")
@@ -329,7 +316,7 @@ test "a player who keeps coming back and never chooses can't hold up a game, at 
     with scenarios {
   with_server(() => {
     reefs = ["lagoon", "cove"]
-    keys = reefs.map(name => key_for("stall-{name}-0", "bo {name}"))
+    keys = reefs.map(name => join_for_key("stall-{name}-0", "bo {name}"))
     for name in reefs { _ = send(name, "join ann {name}\nstart 6") }
 
     // Each try takes over the seat from the one before, so bo is always waited for.
@@ -353,7 +340,7 @@ test "a player who keeps coming back and never chooses can't hold up a game, at 
 
 test "someone who plays alone gets their seat back after their connection drops" with scenarios {
   with_server(() => {
-    key = key_for("ann", "ann solo")
+    key = join_for_key("ann", "ann solo")
     ranking = ranking_in(send("ann", "start 6"))
     close("ann")
     wait(500ms)
@@ -366,7 +353,7 @@ const no_seat = "! No seat there has that key.\n"
 
 test "a deserted game is kept for two minutes each time, and its clock runs on" with scenarios {
   with_turn_time("10m", () => {
-    key = key_for("ann", "ann solo")
+    key = join_for_key("ann", "ann solo")
     ranking = ranking_in(send("ann", "start 6"))
     close("ann")
     expect send("bo", "join bo solo")
@@ -385,7 +372,7 @@ test "a deserted game is kept for two minutes each time, and its clock runs on" 
 
 test "a deserted game's turns end when their time is up, until the game does" with scenarios {
   with_turn_time("10s", () => {
-    keys = ["soon", "late"].map(name => key_for(name, "ann {name}"))
+    keys = ["soon", "late"].map(name => join_for_key(name, "ann {name}"))
     for name in ["soon", "late"] {
       _ = send(name, "start 6")
       close(name)
@@ -401,13 +388,13 @@ test "a deserted game's turns end when their time is up, until the game does" wi
 
 test "a game vanishes at once if everyone quit, but not if someone was cut off" with scenarios {
   with_server(() => {
-    key = key_for("alone", "ann solo")
+    key = join_for_key("alone", "ann solo")
     expect send("alone", "start 6\nquit").ends_with("Goodbye.\n")
     expect send("again", "rejoin solo {key}").ends_with(no_seat)
     expect send("cy", "join cy solo").contains("Gathered at solo: cy.")
 
     _ = send("ann", "join ann")
-    bo_key = key_for("bo", "bo")
+    bo_key = join_for_key("bo", "bo")
     _ = send("ann", "start 6")
     close("bo")
     _ = receive("ann")
@@ -419,7 +406,7 @@ test "a game vanishes at once if everyone quit, but not if someone was cut off" 
 test "choices stand in a deserted game, and the turn ends when someone who has chosen is back"
     with scenarios {
   with_server(() => {
-    keys = six[..3].map(name => key_for(name, name))
+    keys = six[..3].map(name => join_for_key(name, name))
     _ = send("ann", "start 6\ninvite bo to flash")
     _ = send("bo", "invite ann to sway")
     for name in six[..3] { close(name) }
@@ -434,7 +421,7 @@ test "choices stand in a deserted game, and the turn ends when someone who has c
 
 test "friends who are cut off together can all come back at once" with scenarios {
   with_server(() => {
-    keys = six.map(name => key_for(name, name))
+    keys = six.map(name => join_for_key(name, name))
     _ = send("ann", "start")
     for name in six { close(name) }
     wait(1m)
@@ -451,7 +438,7 @@ test "friends who are cut off together can all come back at once" with scenarios
 
 test "the 101st deserted game pushes out the one that was deserted longest" with scenarios {
   with_server(() => {
-    keys = List.filled_by(101, at => key_for("p{at}", "ann reef{at}"))
+    keys = List.filled_by(101, at => join_for_key("p{at}", "ann reef{at}"))
     for at in 0..101 { _ = send("p{at}", "start 6") }
     for at in 0..101 {
       close("p{at}")
@@ -468,7 +455,7 @@ test "the 101st deserted game pushes out the one that was deserted longest" with
 test "a key that's used again and again is announced 30 times a minute" with scenarios {
   with_turn_time("10m", () => {
     _ = send("ann", "join ann")
-    key = key_for("bo", "bo")
+    key = join_for_key("bo", "bo")
     _ = send("ann", "start 6")
     wait(61s)
 
@@ -506,7 +493,7 @@ test "someone who keeps joining and leaving is announced 30 times, and nobody is
 
 test "look and rejoin show the dances so far, and your own latest choice" with scenarios {
   with_server(() => {
-    keys = six.map(name => key_for(name, name))
+    keys = six.map(name => join_for_key(name, name))
     _ = send("ann", "start\ninvite bo cy to sway")
     _ = send("bo", "invite ann to flash")
     for name in six[2..] { _ = send(name, "rest") }
@@ -592,7 +579,7 @@ test "a season in which nobody types still ends, and a single game after it is j
 test "the clock runs through a deserted season, which vanishes once everyone has quit"
     with scenarios {
   with_turn_time("10s", () => {
-    key = key_for("ann", "ann")
+    key = join_for_key("ann", "ann")
     _ = send("ann", "season 9 6")
     close("ann")
     wait(100s)
@@ -612,7 +599,7 @@ fn rest_through_game(people: [Str]) {
 
 test "in a break, people can only get ready, and that stands through a drop" with scenarios {
   with_server(() => {
-    keys = six.map(name => key_for(name, name))
+    keys = six.map(name => join_for_key(name, name))
     expect send("ann", "season 2\nready").ends_with(nothing_to_be_ready_for)
     expect send("ann", "invite bo to flash").starts_with("Chosen")
     rest_through_game(six)
@@ -672,7 +659,7 @@ const stayers = ["ann", "di", "ed", "flo"]
 
 // The six play the first game of three. Bo quits in it, and cy is cut off. Returns their keys.
 fn lose_two_in_game_1() -> (Text, Text) {
-  keys = six.map(name => key_for(name, name))
+  keys = six.map(name => join_for_key(name, name))
   _ = send("ann", "season 3")
   expect send("bo", "quit").ends_with("Goodbye.\n")
   close("cy")
@@ -840,7 +827,7 @@ test "after a hurry, choices can be changed, and the turn ends once everyone has
 test "the linked count as done, and a rejoin after a hurry shows the true time left"
     with scenarios {
   with_server(() => {
-    keys = six.map(name => key_for(name, name))
+    keys = six.map(name => join_for_key(name, name))
     _ = send("ann", "start")
     for _ in 0..3 { everyone_rests() }
     _ = send("ann", "link bo")
@@ -1009,7 +996,7 @@ test "however strangers fill the sea, a key works six seconds later, and nobody 
 ) with scenarios {
   with_connections(capacity, () => {
     _ = send("ann", "join ann")
-    key = key_for("bo", "bo")
+    key = join_for_key("bo", "bo")
     _ = send("ann", "season 9 6")
 
     var crowd = Crowd {}
@@ -1029,7 +1016,7 @@ test "however strangers fill the sea, a key works six seconds later, and nobody 
 // Has people join reefs of their own, and start games. Returns a line to rejoin each.
 fn seat_players(count: Int) -> List<Text> {
   List.filled_by(count, at => {
-    key = key_for("p{at}", "ann reef{at}")
+    key = join_for_key("p{at}", "ann reef{at}")
     _ = send("p{at}", "start 6")
     "rejoin reef{at} {key}"
   })
@@ -1126,7 +1113,7 @@ fn finish_game(people: [Str]) -> Text {
 test "a reef that's gathering shows how its last game or season ended" with scenarios {
   with_server(() => {
     _ = send("ann", "join ann")
-    key = key_for("bo", "bo")
+    key = join_for_key("bo", "bo")
     _ = send("ann", "season 2 6")
     _ = finish_game(["ann", "bo"])
     for name in ["ann", "bo"] { _ = send(name, "ready") }
@@ -1222,7 +1209,7 @@ test "the current pairs seven who only rest by their seats, and leaves the last 
 
 test "a key works in capitals" with scenarios {
   with_server(() => {
-    rejoins = six.map(name => join_for_key(name))
+    rejoins = six.map(name => rejoin_line_in(send(name, "join {name}")))
     _ = send("ann", "start")
     close("bo")
     wait(1s)

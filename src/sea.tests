@@ -1,6 +1,7 @@
 import clock { FakeRandom }
 import ./deal { Deal }
 import ./game { Dance, Game }
+import ./helpers/replies { key_in }
 
 // The game at the lagoon, secrets and all.
 pub fn peek() -> Game? {
@@ -55,7 +56,7 @@ fn Player.pick(self, at: Pick) -> Name { @ranking.get(at) else "nobody" }
 // Takes all that the player has been sent, and checks that their ranking is as it was first shown.
 fn Player.read_output(edit self, edit sea: Sea) {
   told = sea.take_outbox(@client).text
-  if told.cut_text("rejoin lagoon ").1 is some(rest) { @key = rest[..32] }
+  if told.contains("rejoin lagoon ") { @key = key_in(told) }
   for shown in rankings_in(told) {
     if shown is some(ranking) and not @ranking.is_empty() { expect ranking == @ranking }
     @ranking = shown else []
@@ -174,7 +175,7 @@ fn expect_last_100_kept(visits: [Visit]) {
     client = sea.connect(edit tx)
     sea.run(edit tx, client, :join("ann", "reef{at}"))
     sea.run(edit tx, client, :start(6))
-    keys.push((sea.take_outbox(client).text.cut_text("reef{at} ").1 else panic("no key"))[..32])
+    keys.push(key_in(sea.take_outbox(client).text))
     if at < 6 {
       present[at] = client
     } else {
