@@ -4,23 +4,14 @@ import clock { FakeRandom }
 import sim
 import tasks
 import ./clients { ask, connect, receive }
+import ./helpers/still_clock { StillClock }
 import ./reef { ClientId }
 import ./sea { Shared }
 
 const turn_time = 2m
 const crowd_time = 1s  // A crowd of 7,000 holds up a reply by well under this.
 
-shared type CrowdedClock { began: MonotonicTime, passed: Duration = 0s }
-
-CrowdedClock is Clock {
-  fn now(self) -> Moment { Moment.epoch() + @passed }
-  fn monotonic(self) -> MonotonicTime { @began + @passed }
-  fn monotonic_micros(self) -> Int { @passed.micros() }
-}
-
-with Shared = sea.new(turn_time),
-  Clock = CrowdedClock { began: Clock.monotonic() },
-  Random = FakeRandom { seed: 1 }
+with Shared = sea.new(turn_time), Clock = StillClock(), Random = FakeRandom { seed: 1 }
 
 type Reefs = Int where 1 <= it <= 60
 

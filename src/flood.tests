@@ -3,22 +3,13 @@
 import clock { FakeRandom }
 import ./clients { ask, connect, disconnect, receive }
 import ./helpers/replies { rejoin_line_in }
+import ./helpers/still_clock { StillClock }
 import ./reef { ClientId }
 import ./sea { Shared }
 
 // The simulated clock gains a millisecond in a long run of work, which would decide whether a
-// notice is over 60 seconds old. This one only moves when a test moves it.
-shared type StillClock { began: MonotonicTime, seconds: Int = 0 }
-
-StillClock is Clock {
-  fn now(self) -> Moment { Moment.epoch() + 1s * @seconds }
-  fn monotonic(self) -> MonotonicTime { @began + 1s * @seconds }
-  fn monotonic_micros(self) -> Int { @seconds * 1_000_000 }
-}
-
-with Shared = sea.new(24h),
-  Clock = StillClock { began: Clock.monotonic() },
-  Random = FakeRandom { seed: 1 }
+// notice is over 60 seconds old.
+with Shared = sea.new(24h), Clock = StillClock(), Random = FakeRandom { seed: 1 }
 
 type Who = Int where 0 <= it < 2
 type Times = Int where 1 <= it <= 20
@@ -36,12 +27,12 @@ data Pest {
   has_hurried: Bool = false,
 }
 
-// `announced` has the second at which ann was told of each coming or going.
+// `announced` has the time at which ann was told of each coming or going.
 data World {
   ann: ClientId,
   pests: List<Pest> = [Pest { name: "bo" }, Pest { name: "cy" }],
   has_started: Bool = false,
-  announced: List<Int> = [],
+  announced: List<Duration> = [],
 }
 
 fn World.new() -> World {
@@ -51,9 +42,9 @@ fn World.new() -> World {
 }
 
 fn World.expect_notice(edit self, notice: Str) {
-  is_allowed = @announced.count(at => Clock.seconds - at <= 60) < 30
+  is_allowed = @announced.count(at => Clock.passed - at <= 60s) < 30
   expect receive(@ann) == if is_allowed { "{notice}\n" } else { "" }
-  if is_allowed { @announced.push(Clock.seconds) }
+  if is_allowed { @announced.push(Clock.passed) }
 }
 
 fn World.gathered(self) -> Int { 1 + @pests.count(pest => pest.client is not none) }
@@ -144,7 +135,7 @@ fn World.apply(edit self, step: Step) {
       expect ask(@ann, "start 6").contains("Morning 1 of 4")
       @has_started = true
     }
-    :wait(seconds) => Clock.seconds += seconds
+    :wait(seconds) => Clock.passed += 1s * seconds
   }
 
   expect receive(@ann) == ""
