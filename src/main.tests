@@ -100,9 +100,21 @@ fn start_game() {
   for name in six { _ = receive(name) }
 }
 
-fn everyone_rests() {
-  for name in six { _ = send(name, "rest") }
-  for name in six { _ = receive(name) }
+// These people rest for one turn, and read all that they're sent. Returns what the first was told.
+fn everyone_rests(people: [Str]) -> Text {
+  replies = people.map(name => send(name, "rest"))
+  news = people.map(name => receive(name))
+  replies[0] + news[0]
+}
+
+// These people rest until their game ends. Returns what the first was told from its ending on.
+fn finish_game(people: [Str]) -> Text {
+  for _ in 0..7 {
+    told = everyone_rests(people)
+    if told.find_bytes("~~~ The tide turns ~~~") is some(at) { return told[at..] }
+  }
+
+  panic("a game is over within seven turns")
 }
 
 test "a game needs six to ten, and then takes no newcomers" with scenarios {
@@ -140,7 +152,7 @@ test "nobody hears of an invitation until the morning ends, and then only if it'
 test "when everyone reaches at once, each links only with the one who reached back" with scenarios {
   with_server(() => {
     start_game()
-    for _ in 0..3 { everyone_rests() }
+    for _ in 0..3 { _ = everyone_rests(six) }
     wanted = ["bo", "ann", "ann", "ann", "flo", "ed"]
     told = simulate(only: [], () => tasks.map_index(6, i => {
       write_bytes_until(
@@ -175,12 +187,8 @@ test "one person can play with wild seahorses, and then play again" with scenari
   with_server(() => {
     _ = send("kip", "join kip")
     for players in [10, 7] {
-      var told = send("kip", "start {players}")
-      for _ in 0..7 {
-        if not told.contains("The tide turns") { told = send("kip", "rest") }
-      }
-
-      expect told.contains("The tide turns") and told.contains("Gathered at lagoon: kip.")
+      _ = send("kip", "start {players}")
+      expect finish_game(["kip"]).contains("Gathered at lagoon: kip.")
     }
   })
 }
@@ -212,7 +220,7 @@ test "a silent player rests when time is up, and each turn gets its full time" w
 
     wait(110s)
     expect receive("ann") == ""
-    everyone_rests()
+    _ = everyone_rests(six)
     wait(110s)
     expect receive("ann") == ""
   })
@@ -590,21 +598,12 @@ test "the clock runs through a deserted season, which vanishes once everyone has
   })
 }
 
-// Each of these people rests in every turn of a game that has no wild seahorses.
-fn rest_through_game(people: [Str]) {
-  for _ in 0..7 {
-    for name in people { _ = send(name, "rest") }
-  }
-}
-
 test "in a break, people can only get ready, and that stands through a drop" with scenarios {
   with_server(() => {
     keys = six.map(name => join_for_key(name, name))
     expect send("ann", "season 2\nready").ends_with(nothing_to_be_ready_for)
     expect send("ann", "invite bo to flash").starts_with("Chosen")
-    rest_through_game(six)
-    told = receive("ann")
-    ending = told[(told.find_bytes("\n~~~ The tide turns") else panic("the game has ended"))..]
+    ending = finish_game(six)
     expect ending.contains("\nAfter game 1 of 2: ")
     expect ending.ends_with("water ~~~  (120 seconds left)\nGame 2 of 2 is next. Type: ready\n")
 
@@ -625,7 +624,7 @@ test "in a break, people can only get ready, and that stands through a drop" wit
     expect receive("bo") == ""
     close("ann")
     wait(30s)
-    caught_up = ending.replace("(120 seconds", "(89 seconds") + waiting
+    caught_up = "\n" + ending.replace("(120 seconds", "(89 seconds") + waiting
     expect send("ann", "rejoin lagoon {keys[0]}") == "{words.greeting}\nann is back.\n{caught_up}"
     expect send("ann", "look") == caught_up
 
@@ -643,8 +642,7 @@ test "when everyone is ready at once, and twice over, just one game is dealt" wi
   with_server(() => {
     for name in six { _ = send(name, "join {name}") }
     _ = send("ann", "season 3")
-    rest_through_game(six)
-    for name in six { _ = receive(name) }
+    _ = finish_game(six)
     told = simulate(only: [], () => tasks.map_index(6, i => send(six[i], "ready\nready")))
     wait(5s)
     for seat, name in six {
@@ -663,8 +661,8 @@ fn lose_two_in_game_1() -> (Text, Text) {
   _ = send("ann", "season 3")
   expect send("bo", "quit").ends_with("Goodbye.\n")
   close("cy")
-  rest_through_game(stayers)
-  standings = receive("ann").lines().first_where(line => line.starts_with("After game 1 of 3: "))
+  standings =
+    finish_game(stayers).lines().first_where(line => line.starts_with("After game 1 of 3: "))
   expect standings is some(line) and line.contains(" bo ") and line.contains(" cy ")
   (keys[1], keys[2])
 }
@@ -681,14 +679,13 @@ test "whoever quit goes wild at the next deal, and whoever was cut off keeps the
     for name in stayers { _ = send(name, "invite bo cy to sway") }
     var told = receive("ann")
     expect told.contains("bo (") and not told.contains("cy (")
-    rest_through_game(stayers)
+    _ = finish_game(stayers)
     for name in stayers { _ = send(name, "ready") }
     expect not receive("ann").contains("gone wild")
 
     back = send("cy", "rejoin lagoon {cy_key}")
     expect back.contains("You are cy: ") and back.contains("\nAfter game 2 of 3: ")
-    rest_through_game(stayers[..] + ["cy"])
-    told = receive("ann")
+    told = finish_game(stayers[..] + ["cy"])
     expect told.contains("\nAfter game 3 of 3: ")
     expect told.contains("Gathered at lagoon: ann, cy, di, ed, flo.")
   })
@@ -829,7 +826,7 @@ test "the linked count as done, and a rejoin after a hurry shows the true time l
   with_server(() => {
     keys = six.map(name => join_for_key(name, name))
     _ = send("ann", "start")
-    for _ in 0..3 { everyone_rests() }
+    for _ in 0..3 { _ = everyone_rests(six) }
     _ = send("ann", "link bo")
     _ = send("bo", "link ann")
     for name in six[2..] { _ = send(name, "rest") }
@@ -851,15 +848,11 @@ test "a break can be hurried, wild seahorses don't count, and the dawdler keeps 
     with scenarios {
   with_server(() => {
     for name in ["ann", "bo"] { _ = send(name, "join {name}") }
-    var told = send("ann", "season 2 6")
-    while not told.contains("Slack water") {
-      _ = send("bo", "rest")
-      told = send("ann", "rest")
-    }
-
+    _ = send("ann", "season 2 6")
+    told = finish_game(["ann", "bo"])
+    expect told.contains("Slack water")
     standings = told.lines().first_where(line => line.starts_with("After game 1 of 2: "))
       else panic("the standings are told")
-    _ = receive("bo")
     expect send("ann", "hurry") == "! The others are waiting for you.\n"
     _ = send("ann", "ready")
     call = "ann says hurry! 20 seconds left for bo.\n"
@@ -1101,15 +1094,6 @@ test "a flood of silent connections keeps no key waiting, and closes nobody who 
   })
 }
 
-// These people rest until their game ends. Returns what the first was told from its ending on.
-fn finish_game(people: [Str]) -> Text {
-  loop {
-    for name in people[1..] { _ = send(name, "rest") }
-    told = send(people[0], "rest")
-    if told.find_bytes("~~~ The tide turns ~~~") is some(at) { return told[at..] }
-  }
-}
-
 test "a reef that's gathering shows how its last game or season ended" with scenarios {
   with_server(() => {
     _ = send("ann", "join ann")
@@ -1166,7 +1150,7 @@ test "nine players may each invite three, and a refused invitation leaves the la
 test "the linked can only watch, and nobody can reach for them" with scenarios {
   with_server(() => {
     start_game()
-    for _ in 0..3 { everyone_rests() }
+    for _ in 0..3 { _ = everyone_rests(six) }
     _ = send("ann", "link bo")
     _ = send("bo", "link ann")
     for name in six[2..] { _ = send(name, "rest") }
@@ -1189,9 +1173,7 @@ test "the current pairs seven who only rest by their seats, and leaves the last 
     seven = six[..] + ["gus"]
     for name in seven { _ = send(name, "join {name}") }
     _ = send("ann", "start")
-    for _ in 0..6 {
-      for name in seven { _ = send(name, "rest") }
-    }
+    for _ in 0..6 { _ = everyone_rests(seven) }
 
     swept = """
       The current sweeps ann and bo together.
