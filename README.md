@@ -214,7 +214,7 @@ of them:
   holds one back if the last 30 came within that time, and then doesn't count it.
 - Only tested: that every coming and going goes through that limit, that a reef never starts its count
   again, and that a pest's other commands send a waiting player nothing, but for one `hurry` in a turn
-  (src/flood.tests).
+  (src/notices.tests).
 
 **Hurrying**
 - Proved: `hurry` is accepted exactly when a game or a season is under way, and its sender and at least half

@@ -3,7 +3,7 @@
 import clock { FakeRandom }
 import sim
 import tasks
-import ./clients { ask, connect, receive }
+import ./helpers/clients { ask, connect, receive }
 import ./helpers/still_clock { StillClock }
 import ./reef { ClientId }
 import ./sea { Shared }

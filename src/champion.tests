@@ -1,8 +1,8 @@
 // Six people play seasons whose deals are stacked, so that the points are known.
-import ./clients { ask, connect, receive }
 import ./deal { Deal, Seat }
 import ./game
-import ./games
+import ./helpers/clients { ask, connect, receive }
+import ./helpers/sample_games
 import ./reef { ClientId }
 import ./sea { Shared }
 import ./story
@@ -13,7 +13,7 @@ with Shared = sea.new(2m)
 const six = ["ann", "bo", "cy", "di", "ed", "flo"]
 const after_close_contest = "After game 1 of 2: ann 5, di 5, bo 4, flo 4, cy 3, ed 2."
 
-// In `games.sweethearts`, none of these pairs lasts.
+// In `sample_games.sweethearts`, none of these pairs lasts.
 const doomed_pairs: List<(Seat, Seat)> = [(0, 2), (1, 4), (3, 5)]
 
 fn begin_season() -> List<ClientId> {
@@ -35,7 +35,7 @@ fn play(people: [ClientId], dealt: Deal, pairs: [(Seat, Seat)]) -> Text {
     talk.type_line(people[b], "link {six[a]}")
   }
 
-  ending = story.ending(games.finished(dealt, pairs), six.map(name => name))
+  ending = story.ending(sample_games.finished(dealt, pairs), six.map(name => name))
   told =
     people.map(client => Text(receive(client).cut_text("{ending}\n").1 else panic("no ending")))
   expect Set.of(told).size == 1
@@ -47,7 +47,7 @@ fn end_break(people: [ClientId]) {
 }
 
 fn play_close_contest(people: [ClientId]) {
-  expect play(people, games.close_contest(), [(0, 1), (2, 3), (4, 5)])
+  expect play(people, sample_games.close_contest(), [(0, 1), (2, 3), (4, 5)])
     == "{after_close_contest}\n\n~~~ Slack water ~~~  (120 seconds left)\n"
       + "Game 2 of 2 is next. Type: ready\n"
   end_break(people)
@@ -61,21 +61,21 @@ test "of those with the top total, the one whose pair lasted most often is champ
   play_close_contest(people)
   expect ask(people[0], "look")
     .ends_with("the perch.\n{after_close_contest}\nWaiting for ann, bo, cy, di, ed, flo.\n")
-  expect sea.peek() is some(next) and next.deal.looks != games.close_contest().looks
-  expect play(people, games.wallflowers(), [(0, 1), (2, 4), (3, 5)])
+  expect sea.peek() is some(next) and next.deal.looks != sample_games.close_contest().looks
+  expect play(people, sample_games.wallflowers(), [(0, 1), (2, 4), (3, 5)])
     == "After game 2 of 2: cy 5, ann 5, di 5, bo 4, flo 4, ed 3.\nChampion: cy.\n{gathered}"
 }
 
 test "those who are still equal share the crown, and the next season starts from nothing" {
   people = begin_season()
   play_close_contest(people)
-  expect play(people, games.sweethearts(), doomed_pairs)
+  expect play(people, sample_games.sweethearts(), doomed_pairs)
     == "After game 2 of 2: ann 5, di 5, bo 4, flo 4, cy 3, ed 2.\nChampion: ann, di.\n{gathered}"
 
   _ = ask(people[0], "season 2")
-  _ = play(people, games.sweethearts(), doomed_pairs)
+  _ = play(people, sample_games.sweethearts(), doomed_pairs)
   end_break(people)
-  expect play(people, games.sweethearts(), doomed_pairs)
+  expect play(people, sample_games.sweethearts(), doomed_pairs)
     == "After game 2 of 2: ann 0, bo 0, cy 0, di 0, ed 0, flo 0.\nNobody wins the season.\n{gathered}"
 }
 

@@ -4,7 +4,7 @@
 import clock { FakeRandom }
 import codec
 import tasks
-import ./clients { ask, connect, disconnect, receive }
+import ./helpers/clients { ask, connect, disconnect, receive }
 import ./helpers/replies { ranking_in }
 import ./reef { ClientId }
 import ./sea { Shared }

@@ -1,7 +1,7 @@
 // People come, go and play at random. Whoever looks, joins or rejoins while the reef gathers has to
 // be shown what those who were there were told as its last game ended, and nothing else.
 import clock { FakeRandom }
-import ./clients { ask, connect, disconnect, receive }
+import ./helpers/clients { ask, connect, disconnect, receive }
 import ./helpers/replies { rejoin_line_in }
 import ./reef { ClientId }
 import ./sea { Shared }

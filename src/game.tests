@@ -1,4 +1,4 @@
-import ./games { first_morning, last_morning }
+import ./helpers/sample_games { first_morning, last_morning }
 
 test "only invitations that are returned on the same morning become dances" {
   var game = first_morning()

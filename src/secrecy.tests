@@ -4,10 +4,10 @@ import clock { FakeRandom }
 import codec
 import random
 import tasks
-import ./clients { connect, disconnect, receive }
 import ./deal { Deal, PlayerCount, Seat }
 import ./game { Choice, Dance, Game, Step, Turn }
 import ./harmony
+import ./helpers/clients { connect, disconnect, receive }
 import ./reef { ClientId }
 import ./sea { Shared }
 import ./talk

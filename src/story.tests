@@ -1,4 +1,4 @@
-import ./games { first_morning, last_morning }
+import ./helpers/sample_games { first_morning, last_morning }
 
 const names: List<Name> = ["ann", "bo", "cy", "di", "ed", "flo"]
 

@@ -1,5 +1,5 @@
 import ./deal
-import ./games { first_morning, last_morning, sweethearts }
+import ./helpers/sample_games { first_morning, last_morning, sweethearts }
 
 test "everyone sees the wish that a dance shows, and only the partner feels the glow" {
   var played = first_morning()

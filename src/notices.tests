@@ -1,7 +1,7 @@
 // Ann sits at a reef while others do all that they can to be noticed. She has to be sent just the
 // lines that a plain model of the limit allows, and they have to get their own answers in full.
 import clock { FakeRandom }
-import ./clients { ask, connect, disconnect, receive }
+import ./helpers/clients { ask, connect, disconnect, receive }
 import ./helpers/replies { rejoin_line_in }
 import ./helpers/still_clock { StillClock }
 import ./reef { ClientId }

@@ -1,7 +1,7 @@
-// Games for other tests to play.
-import ./deal { Deal, Seat }
-import ./game { Game }
-import ./seahorse { Taste }
+// Deals and games that other tests start from.
+import ../deal { Deal, Seat }
+import ../game { Game }
+import ../seahorse { Taste }
 
 // A deal of six. Everyone's wishes are for kelp, gold and waltz, in that order.
 fn ranked(take rankings: List<List<Seat>>) -> Deal {

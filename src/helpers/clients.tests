@@ -1,8 +1,8 @@
 // Clients without sockets, for tests that provide the shared state themselves.
 import shared_state
-import ./reef { ClientId }
-import ./sea { Shared }
-import ./talk
+import ../reef { ClientId }
+import ../sea { Shared }
+import ../talk
 
 pub fn connect() -> ClientId {
   shared_state.change(Shared, (state, tx) => state.connect(edit tx))
