@@ -1,83 +1,18 @@
 // These tests run the real main on a simulated network and clock.
 import tasks
 import server/scenarios { checkpoint, close, send_sigterm, wait, write_bytes, write_bytes_until }
-import ./helpers/replies { key_in, ranking_in, rejoin_line_in }
+import ./helpers/players {
+  everyone_rests, finish_game, join_for_key, no_seat, receive, send, six, start_game,
+}
+import ./helpers/replies { ranking_in, rejoin_line_in }
 import ./words
 
-fn with_server(scenario: fn()) {
+pub fn with_server(scenario: fn()) {
   scenarios.run(main, settings: ["--listen", "127.0.0.1:8090"], scenario)
 }
 
-fn with_turn_time(turn_time: Str, scenario: fn()) {
+pub fn with_turn_time(turn_time: Str, scenario: fn()) {
   scenarios.run(main, settings: ["--listen", "127.0.0.1:8090", "--turn-time", turn_time], scenario)
-}
-
-// Sends a line on the named connection, which stays open, and returns all that has arrived.
-fn send(connection: Str, line: Str) -> Text {
-  write_bytes(connection, "{line}\n", 100ms).bytes().utf8_lossy()
-}
-
-fn receive(connection: Str) -> Text { write_bytes(connection, "", 100ms).bytes().utf8_lossy() }
-
-test "players at a reef see each other come and go, and other reefs don't" with scenarios {
-  with_server(() => {
-    expect receive("ann").contains("join NAME")
-    expect send("ann", "join Ann\r").contains("Welcome to lagoon, ann.")
-    expect send("bo", "join bo").contains("Gathered at lagoon: ann, bo.")
-    expect send("other", "join ann cove").contains("Gathered at cove: ann.")
-    expect write_bytes("bo", "quit\n", 1s).is_closed()
-    expect receive("ann") == "bo swims in. That makes 2.\nbo swims off. That leaves 1.\n"
-    expect receive("other") == ""
-  })
-}
-
-test "a name is held until its connection ends" with scenarios {
-  with_server(() => {
-    _ = send("first", "join ann")
-    expect send("second", "join ann").ends_with("! That name is taken at lagoon.\n")
-    close("first")
-    wait(1s)
-    expect send("second", "join ann").contains("Welcome")
-    expect send("second", "join bo cove") == "! You're already at lagoon.\n"
-  })
-}
-
-test "ten of eleven players who join at once get in" with scenarios {
-  with_server(() => {
-    replies = simulate(only: [], () => tasks.map_index(11, i => {
-      write_bytes_until("p{i}", "join p{i}\n", 5s, reply => {
-        reply.bytes().contains("Welcome") or reply.bytes().contains("is full")
-      })
-        .bytes()
-        .utf8_lossy()
-    }))
-
-    expect replies.count(reply => reply.contains("Welcome")) == 10
-    expect replies.count(reply => reply.contains("lagoon is full")) == 1
-  })
-}
-
-test "a typo gets a hint, but a long line or a browser is cut off" with scenarios {
-  with_server(() => {
-    _ = receive("ann")
-    expect send("ann", "jion ann") == "! That isn't a command. Type: help\n"
-    expect send("ann", "look") == "! Join a reef first. Type: join NAME\n"
-    expect send("ann", "") == ""
-    expect send("ann", "a".repeat(300)) == "That line was too long.\n"
-
-    reply = write_bytes("browser", "POST / HTTP/1.1\r\nHost: x\r\n\r\njoin eve\n", 1s)
-    expect reply.is_closed() and not reply.bytes().contains("Welcome")
-  })
-}
-
-test "only a client that hasn't joined is dropped for silence" with scenarios {
-  with_server(() => {
-    _ = send("ann", "join ann")
-    _ = receive("stranger")
-    wait(6m)
-    expect receive("stranger") == "You were silent for too long.\n"
-    expect send("ann", "look").contains("Gathered")
-  })
 }
 
 test "a shutdown tells players, and doesn't wait for them" with scenarios {
@@ -88,46 +23,6 @@ test "a shutdown tells players, and doesn't wait for them" with scenarios {
     expect since.exit_codes() == [0]
     expect checkpoint().at - since.at < 3000
     expect receive("ann") == "The server is shutting down.\n"
-  })
-}
-
-const six = ["ann", "bo", "cy", "di", "ed", "flo"]
-
-// Starts a game of six people, each on a connection of the same name, with nothing left to read.
-fn start_game() {
-  for name in six { _ = send(name, "join {name}") }
-  expect send("ann", "start").contains("Morning 1 of 4")
-  for name in six { _ = receive(name) }
-}
-
-// These people rest for one turn, and read all that they're sent. Returns what the first was told.
-fn everyone_rests(people: [Str]) -> Text {
-  replies = people.map(name => send(name, "rest"))
-  news = people.map(name => receive(name))
-  replies[0] + news[0]
-}
-
-// These people rest until their game ends. Returns what the first was told from its ending on.
-fn finish_game(people: [Str]) -> Text {
-  for _ in 0..7 {
-    told = everyone_rests(people)
-    if told.find_bytes("~~~ The tide turns ~~~") is some(at) { return told[at..] }
-  }
-
-  panic("a game is over within seven turns")
-}
-
-test "a game needs six to ten, and then takes no newcomers" with scenarios {
-  with_server(() => {
-    for name in six[..5] { _ = send(name, "join {name}") }
-    expect send("ed", "start").contains("! Gathered at lagoon")
-    expect send("ed", "rest") == "! The game hasn't begun. Type: start\n"
-
-    for name in ["flo", "gus"] { _ = send(name, "join {name}") }
-    expect send("gus", "start 6") == "! 7 have gathered. Type: start\n"
-    expect send("gus", "start 10").contains("  9th  ")
-    expect send("gus", "start") == "! The game has already begun.\n"
-    expect send("late", "join late").contains("! A game is under way at lagoon.")
   })
 }
 
@@ -180,16 +75,6 @@ test "a player who drops out keeps a seat, but isn't waited for" with scenarios 
     told = receive("ann")
     expect told.starts_with("flo has drifted off") and told.contains("Morning 2 of 4")
     expect send("ann", "invite flo to sway") == "Chosen, in secret. Waiting for bo, cy, di, ed.\n"
-  })
-}
-
-test "one person can play with wild seahorses, and then play again" with scenarios {
-  with_server(() => {
-    _ = send("kip", "join kip")
-    for players in [10, 7] {
-      _ = send("kip", "start {players}")
-      expect finish_game(["kip"]).contains("Gathered at lagoon: kip.")
-    }
   })
 }
 
@@ -264,10 +149,6 @@ test "when a key is used on several connections at once, only one keeps the seat
     expect receive("ann").ends_with("Your seat was taken over with your key.\n")
     expect ["new0", "new1"].count(name => send(name, "look").contains("Waiting for ann.")) == 1
   })
-}
-
-fn join_for_key(connection: Str, joining: Str) -> Text {
-  key_in(send(connection, "join {joining}"))
 }
 
 test "only a seat's whole key, at its own reef, takes it over" with scenarios {
@@ -356,8 +237,6 @@ test "someone who plays alone gets their seat back after their connection drops"
     expect told.contains("Morning 1 of 4") and ranking_in(told) == ranking
   })
 }
-
-const no_seat = "! No seat there has that key.\n"
 
 test "a deserted game is kept for two minutes each time, and its clock runs on" with scenarios {
   with_turn_time("10m", () => {
@@ -720,14 +599,6 @@ test "going wild is announced even when comings and goings aren't, and can follo
   })
 }
 
-test "the help explains how to play a season" with scenarios {
-  with_server(() => {
-    told = send("ann", "help")
-    expect told.contains("A season is 2 to 9 games")
-    expect told.contains("\n  season GAMES [6-10] ") and told.contains("\n  ready ")
-  })
-}
-
 fn expect_each_told(people: [Str], text: Str) {
   for name in people { expect receive(name) == text }
 }
@@ -913,17 +784,10 @@ test "when several hurry at once, and twice over, the others hear each of them o
   })
 }
 
-test "the help explains hurry" with scenarios {
-  with_server(() => {
-    line = send("ann", "help").lines().first_where(line => line.starts_with("  hurry "))
-    expect line is some(text) and text.contains("20 seconds")
-  })
-}
-
 const sea_is_full = "The sea is full. Try again later.\n"
 
 // A scene has no limit on memory, which is what limits a real server's connections.
-fn with_connections(count: Int, scenario: fn()) {
+pub fn with_connections(count: Int, scenario: fn()) {
   scenarios.run(
     () => {
       serve(listener.Options { ..talk.options, max_connections: count })
@@ -1094,39 +958,6 @@ test "a flood of silent connections keeps no key waiting, and closes nobody who 
   })
 }
 
-test "a reef that's gathering shows how its last game or season ended" with scenarios {
-  with_server(() => {
-    _ = send("ann", "join ann")
-    key = join_for_key("bo", "bo")
-    _ = send("ann", "season 2 6")
-    _ = finish_game(["ann", "bo"])
-    for name in ["ann", "bo"] { _ = send(name, "ready") }
-    close("bo")
-    (ending, gathered) = finish_game(["ann"]).cut_text("\nGathered at ")
-    advice = "Wait for 6, or let wild seahorses fill in. Type: start 6\n"
-    expect gathered == "lagoon: ann.\n{advice}" and ending.contains("\nAfter game 2 of 2: ")
-    expect ending.contains("\nChampion: ") or ending.ends_with("\nNobody wins the season.\n")
-
-    expect send("bo", "rejoin lagoon {key}").ends_with(no_seat)
-    shown = "{ending}Gathered at lagoon: ann, bo.\n{advice}"
-    (welcome, after_key) = send("bo again", "join bo").cut_text("type: rejoin lagoon ")
-    expect welcome.contains("Welcome to lagoon, bo.") and after_key?.cut('\n').1 == shown
-    _ = receive("ann")
-    expect send("ann", "look") == shown
-    expect send("ann", "start") == "! Gathered at lagoon: ann, bo.\n{advice}"
-
-    begun = send("ann", "start 6\nlook")
-    expect not begun.contains("The tide turns") and not begun.contains("After game")
-    single = finish_game(["ann", "bo again"]).replace("\n\nGathered at ", "\nGathered at ")
-    expect send("ann", "look") == single
-    for words in ["After game", "Champion", "season"] { expect not single.contains(words) }
-
-    for name in ["ann", "bo again"] { _ = send(name, "quit") }
-    told = send("cy", "join cy")
-    expect told.contains("Gathered at lagoon: cy.") and not told.contains("The tide turns")
-  })
-}
-
 test "eight players may each invite two in a morning" with scenarios {
   with_server(() => {
     for name in six[..] + ["gus", "hal"] { _ = send(name, "join {name}") }
@@ -1196,15 +1027,6 @@ test "a key works in capitals" with scenarios {
     close("bo")
     wait(1s)
     expect send("bo", rejoins[1].upper_ascii()).starts_with("{words.greeting}\nbo is back.\n")
-  })
-}
-
-test "a line may have 256 bytes, and no more" with scenarios {
-  with_server(() => {
-    _ = send("ann", "join ann")
-    expect send("ann", "look".pad_end(256)).starts_with("Gathered at lagoon: ann.\n")
-    reply = write_bytes("ann", "{"look".pad_end(257)}\n", 1s)
-    expect reply.bytes() == "That line was too long.\n" and reply.is_closed()
   })
 }
 
