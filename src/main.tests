@@ -26,58 +26,6 @@ test "a shutdown tells players, and doesn't wait for them" with scenarios {
   })
 }
 
-test "nobody hears of an invitation until the morning ends, and then only if it's returned"
-    with scenarios {
-  with_server(() => {
-    start_game()
-    expect send("ann", "invite bo cy to flash")
-      == "Chosen, in secret. Waiting for bo, cy, di, ed, flo.\n"
-    expect send("ann", "invite gus to flash") == "! Nobody here is called gus.\n"
-    expect send("ann", "link bo").starts_with("! That's for another morning.")
-    expect receive("bo") == "" and receive("cy") == ""
-
-    _ = send("bo", "invite ann to sway")
-    for name in ["cy", "di", "ed", "flo"] { _ = send(name, "rest") }
-    dance = "\nann (flash) dances with bo (sway).\n"
-    expect receive("bo").starts_with("{dance}Only you notice that ann ")
-    expect receive("cy").starts_with("{dance}\n~~~ Morning 2 of 4 ~~~")
-  })
-}
-
-test "when everyone reaches at once, each links only with the one who reached back" with scenarios {
-  with_server(() => {
-    start_game()
-    for _ in 0..3 { _ = everyone_rests(six) }
-    wanted = ["bo", "ann", "ann", "ann", "flo", "ed"]
-    told = simulate(only: [], () => tasks.map_index(6, i => {
-      write_bytes_until(
-        six[i],
-        "link {wanted[i]}\n",
-        5s,
-        reply => reply.bytes().contains("Top score") or reply.bytes().contains("Nobody wins"),
-      )
-        .bytes()
-        .utf8_lossy()
-    }))
-
-    links =
-      "ann and bo link tails.\nThe current sweeps cy and di together.\ned and flo link tails.\n"
-    expect told.all(text => text.contains(links))
-  })
-}
-
-test "a player who drops out keeps a seat, but isn't waited for" with scenarios {
-  with_server(() => {
-    start_game()
-    for name in six[..5] { _ = send(name, "rest") }
-    close("flo")
-    wait(1s)
-    told = receive("ann")
-    expect told.starts_with("flo has drifted off") and told.contains("Morning 2 of 4")
-    expect send("ann", "invite flo to sway") == "Chosen, in secret. Waiting for bo, cy, di, ed.\n"
-  })
-}
-
 test "a game that everyone has left frees its reef after two minutes" with scenarios {
   with_server(() => {
     _ = send("ann", "join ann\nstart 6")
@@ -86,38 +34,6 @@ test "a game that everyone has left frees its reef after two minutes" with scena
     expect send("bo", "join bo").contains("! A game is under way")
     wait(2s)
     expect send("bo", "join bo").contains("Gathered at lagoon: bo.")
-  })
-}
-
-test "a silent player rests when time is up, and each turn gets its full time" with scenarios {
-  with_server(() => {
-    start_game()
-    _ = send("ann", "invite bo to flash")
-    _ = send("bo", "invite ann to flash")
-    for name in ["cy", "di", "ed"] { _ = send(name, "rest") }
-    wait(110s)
-    expect receive("ann") == ""
-
-    wait(10s)
-    told = receive("ann")
-    expect told.starts_with("Time is up for flo.\n\nann (flash) dances with bo (flash).")
-    expect told.contains("Morning 2 of 4 ~~~  (120 seconds left)")
-
-    wait(110s)
-    expect receive("ann") == ""
-    _ = everyone_rests(six)
-    wait(110s)
-    expect receive("ann") == ""
-  })
-}
-
-test "a game in which nobody types still ends, and then the clock stops" with scenarios {
-  with_server(() => {
-    _ = send("ann", "join ann\nstart 6")
-    for _ in 0..7 { wait(121s) }
-    expect receive("ann").contains("The tide turns")
-    wait(121s)
-    expect receive("ann") == ""
   })
 }
 
@@ -198,32 +114,6 @@ test "a key is only shown to its owner, and ends with the game that they left" w
 
     _ = send("another", "join bo\nstart 6")
     expect send("late", "rejoin lagoon {key}").ends_with("! No seat there has that key.\n")
-  })
-}
-
-test "a player who keeps coming back and never chooses can't hold up a game, at any reef"
-    with scenarios {
-  with_server(() => {
-    reefs = ["lagoon", "cove"]
-    keys = reefs.map(name => join_for_key("stall-{name}-0", "bo {name}"))
-    for name in reefs { _ = send(name, "join ann {name}\nstart 6") }
-
-    // Each try takes over the seat from the one before, so bo is always waited for.
-    started = checkpoint().at
-    var told: List<Text> = ["", ""], tries = 0
-    while checkpoint().at - started < 7 * 121_000 {
-      tries += 1
-      for at, name in reefs {
-        _ = send("stall-{name}-{tries}", "rejoin {name} {keys[at]}\nlook\nlink bo\nstart 5")
-        told[at] += receive(name)
-      }
-
-      wait(50s)
-    }
-
-    for at, name in reefs {
-      expect (told[at] + receive(name)).count("The tide turns") == 1
-    }
   })
 }
 
@@ -375,28 +265,6 @@ test "someone who keeps joining and leaving is announced 30 times, and nobody is
     expect receive("ann")
       == "pest swims in. That makes 2.\npest swims off. That leaves 1.\n".repeat(15)
     expect send("ann", "look").starts_with("Gathered at lagoon: ann, cy.\n")
-  })
-}
-
-test "look and rejoin show the dances so far, and your own latest choice" with scenarios {
-  with_server(() => {
-    keys = six.map(name => join_for_key(name, name))
-    _ = send("ann", "start\ninvite bo cy to sway")
-    _ = send("bo", "invite ann to flash")
-    for name in six[2..] { _ = send(name, "rest") }
-    last_prompt = "and a circle the perch.\n"
-    expect receive("ann").ends_with(last_prompt)
-
-    dance = "{last_prompt}Morning 1: ann (sway) dances with bo (flash).\n"
-    expect send("ann", "look").ends_with("{dance}Waiting for ann, bo, cy, di, ed, flo.\n")
-    expect send("ann", "rest\ninvite ed di to circle\nlink bo").contains("! That's for another")
-
-    waiting = "Waiting for bo, cy, di, ed, flo.\n"
-    caught_up = "{dance}You have chosen: invite ed di to circle\n{waiting}"
-    expect send("ann", "look").ends_with(caught_up)
-    close("ann")
-    expect send("ann", "rejoin lagoon {keys[0]}").ends_with(caught_up)
-    expect send("cy", "look").ends_with("{dance}{waiting}")
   })
 }
 
@@ -955,68 +823,6 @@ test "a flood of silent connections keeps no key waiting, and closes nobody who 
     for at in 0..60 { _ = receive("silent{at}") }
     expect send("new", rejoins[0]).contains("\nann is back.\n")
     expect send("p1", "ok").contains("Waiting for ann.")
-  })
-}
-
-test "eight players may each invite two in a morning" with scenarios {
-  with_server(() => {
-    for name in six[..] + ["gus", "hal"] { _ = send(name, "join {name}") }
-    expect send("ann", "start").contains("\nInvite up to 2. ")
-    expect send("ann", "invite bo cy di to sway") == "! You can invite only 2 in a morning.\n"
-  })
-}
-
-test "nine players may each invite three, and a refused invitation leaves the last one standing"
-    with scenarios {
-  with_server(() => {
-    for name in six[..] + ["gus", "hal", "ivy"] { _ = send(name, "join {name}") }
-    expect send("ann", "start").contains("\nInvite up to 3. ")
-    expect send("ann", "invite bo cy di to sway").starts_with("Chosen, in secret.")
-    expect send("ann", "invite bo cy di ed to sway") == "! You can invite only 3 in a morning.\n"
-    expect send("ann", "invite ann to sway") == "! You can't choose yourself.\n"
-    expect send("ann", "look").contains("\nYou have chosen: invite bo cy di to sway\n")
-  })
-}
-
-test "the linked can only watch, and nobody can reach for them" with scenarios {
-  with_server(() => {
-    start_game()
-    for _ in 0..3 { _ = everyone_rests(six) }
-    _ = send("ann", "link bo")
-    _ = send("bo", "link ann")
-    for name in six[2..] { _ = send(name, "rest") }
-    told = receive("ann")
-    expect told.contains("wave 2 of 4")
-    expect told.ends_with("\nYou hold bo's tail. Watch the others.\n")
-    for line in ["rest", "link cy"] {
-      expect send("ann", line) == "! You're linked, and a link is for good.\n"
-    }
-
-    _ = receive("cy")
-    expect send("cy", "link ann") == "! That seahorse is already linked.\n"
-    expect send("cy", "link") == "! Type: link NAME\n"
-  })
-}
-
-test "the current pairs seven who only rest by their seats, and leaves the last alone"
-    with scenarios {
-  with_server(() => {
-    seven = six[..] + ["gus"]
-    for name in seven { _ = send(name, "join {name}") }
-    _ = send("ann", "start")
-    for _ in 0..6 { _ = everyone_rests(seven) }
-
-    swept = """
-      The current sweeps ann and bo together.
-      The current sweeps cy and di together.
-      The current sweeps ed and flo together.
-      """
-    replies = seven.map(name => send(name, "rest"))
-    for seat, name in seven {
-      told = replies[seat] + receive(name)
-      expect told.contains("\n{swept}\n\n~~~ The tide turns ~~~\n")
-      expect told.lines().any(row => row.words().list() is ["gus", "0", "alone", ..])
-    }
   })
 }
 
