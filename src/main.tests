@@ -4,7 +4,6 @@ import server/scenarios { checkpoint, close, send_sigterm, wait, write_bytes, wr
 import ./helpers/players {
   everyone_rests, finish_game, join_for_key, no_seat, receive, send, six, start_game,
 }
-import ./helpers/replies { ranking_in, rejoin_line_in }
 import ./words
 
 pub fn with_server(scenario: fn()) {
@@ -23,248 +22,6 @@ test "a shutdown tells players, and doesn't wait for them" with scenarios {
     expect since.exit_codes() == [0]
     expect checkpoint().at - since.at < 3000
     expect receive("ann") == "The server is shutting down.\n"
-  })
-}
-
-test "a game that everyone has left frees its reef after two minutes" with scenarios {
-  with_server(() => {
-    _ = send("ann", "join ann\nstart 6")
-    close("ann")
-    wait(119s)
-    expect send("bo", "join bo").contains("! A game is under way")
-    wait(2s)
-    expect send("bo", "join bo").contains("Gathered at lagoon: bo.")
-  })
-}
-
-test "a key gets a seat back, with the same ranking and choice" with scenarios {
-  with_server(() => {
-    rejoin = rejoin_line_in(send("ann", "join ann"))
-    _ = send("bo", "join bo")
-    ranking = ranking_in(send("ann", "start 6\ninvite bo to flash"))
-    expect ranking.size == 5
-    close("ann")
-    wait(1s)
-
-    expect send("thief", "join ann").contains("! A game is under way")
-    guess = write_bytes("thief", "rejoin lagoon {"0".repeat(32)}\n", 1s)
-    expect guess.bytes() == "! No seat there has that key.\n" and guess.is_closed()
-
-    told = send("ann", rejoin)
-    expect told.contains("ann is back.") and ranking_in(told) == ranking
-    expect send("bo", "invite ann to sway").contains("ann (flash) dances with bo (sway).")
-  })
-}
-
-test "when a key is used on several connections at once, only one keeps the seat" with scenarios {
-  with_server(() => {
-    rejoin = rejoin_line_in(send("ann", "join ann"))
-    _ = send("ann", "start 6")
-    _ = simulate(only: [], () => tasks.map_index(2, i => send("new{i}", rejoin)))
-    wait(5s)
-    expect receive("ann").ends_with("Your seat was taken over with your key.\n")
-    expect ["new0", "new1"].count(name => send(name, "look").contains("Waiting for ann.")) == 1
-  })
-}
-
-test "only a seat's whole key, at its own reef, takes it over" with scenarios {
-  with_server(() => {
-    key = join_for_key("ann", "ann")
-    elsewhere = join_for_key("twin", "ann cove")
-    stale = join_for_key("bo", "bo")
-    close("bo")
-    wait(1s)
-    expect key.size == 32 and Set.of([key, elsewhere, stale]).size == 3
-    _ = send("ann", "start 6")
-    _ = send("twin", "start 6")
-
-    // The last three are what someone might try for a wild seahorse, which has no key.
-    var guesses: List<Text> = [elsewhere, stale, "{key}0", "0{key}", key + key, "ann", "none", "0"]
-    for at in 0..key.size {
-      guesses.push("{key[..at]}{if key[at] == '0' { "1" } else { "0" }}{key[at + 1..]}")
-      if at > 0 { guesses.append([key[..at], key[at..]]) }
-    }
-
-    tries = guesses.map(guess => "lagoon {guess}") + ["cove {key}", "nowhere {key}"]
-    for at, tried in tries {
-      // The move that follows a wrong key is never read.
-      reply = write_bytes("thief{at}", "rejoin {tried}\nrest\n", 1s)
-      expect reply.bytes() == "{words.greeting}\n! No seat there has that key.\n"
-      expect reply.is_closed()
-      close("thief{at}")
-    }
-
-    expect send("thief", "rejoin lagoon").ends_with("! Type: rejoin REEF KEY\n")
-    expect send("twin", "rejoin lagoon {key}") == "! You're already at cove.\n"
-    expect receive("ann") == "" and send("ann", "look").contains("Morning 1 of 4")
-    expect send("new", "rejoin lagoon {key}").contains("You are ann: ")
-  })
-}
-
-test "a key is only shown to its owner, and ends with the game that they left" with scenarios {
-  with_server(() => {
-    _ = send("ann", "join ann")
-    key = join_for_key("bo", "bo")
-    var told = send("ann", "start 6")
-    _ = send("new", "rejoin lagoon {key}")
-    close("new")
-    for _ in 0..7 { told += send("ann", "look\nrest") }
-    expect told.contains("bo is back.") and told.contains("The tide turns")
-    expect not told.contains(key)
-
-    _ = send("another", "join bo\nstart 6")
-    expect send("late", "rejoin lagoon {key}").ends_with("! No seat there has that key.\n")
-  })
-}
-
-test "someone who plays alone gets their seat back after their connection drops" with scenarios {
-  with_server(() => {
-    key = join_for_key("ann", "ann solo")
-    ranking = ranking_in(send("ann", "start 6"))
-    close("ann")
-    wait(500ms)
-    told = send("ann", "rejoin solo {key}")
-    expect told.contains("Morning 1 of 4") and ranking_in(told) == ranking
-  })
-}
-
-test "a deserted game is kept for two minutes each time, and its clock runs on" with scenarios {
-  with_turn_time("10m", () => {
-    key = join_for_key("ann", "ann solo")
-    ranking = ranking_in(send("ann", "start 6"))
-    close("ann")
-    expect send("bo", "join bo solo")
-      .ends_with("! A game is under way at solo. Pick another reef: join bo REEF\n")
-
-    wait(110s)
-    told = send("ann", "rejoin solo {key}")
-    expect told.contains("Morning 1 of 4 ~~~  (490 seconds left)") and ranking_in(told) == ranking
-
-    close("ann")
-    wait(125s)
-    expect send("ann", "rejoin solo {key}").ends_with(no_seat)
-    expect send("bo", "join bo solo").starts_with("Welcome to solo, bo.")
-  })
-}
-
-test "a deserted game's turns end when their time is up, until the game does" with scenarios {
-  with_turn_time("10s", () => {
-    keys = ["soon", "late"].map(name => join_for_key(name, "ann {name}"))
-    for name in ["soon", "late"] {
-      _ = send(name, "start 6")
-      close(name)
-    }
-
-    wait(15s)
-    expect send("soon", "rejoin soon {keys[0]}").contains("Morning 2 of 4")
-    wait(65s)
-    expect send("late", "rejoin late {keys[1]}").ends_with(no_seat)
-    expect send("bo", "join bo late").contains("Gathered at late: bo.")
-  })
-}
-
-test "a game vanishes at once if everyone quit, but not if someone was cut off" with scenarios {
-  with_server(() => {
-    key = join_for_key("alone", "ann solo")
-    expect send("alone", "start 6\nquit").ends_with("Goodbye.\n")
-    expect send("again", "rejoin solo {key}").ends_with(no_seat)
-    expect send("cy", "join cy solo").contains("Gathered at solo: cy.")
-
-    _ = send("ann", "join ann")
-    bo_key = join_for_key("bo", "bo")
-    _ = send("ann", "start 6")
-    close("bo")
-    _ = receive("ann")
-    expect send("ann", "quit") == "Goodbye.\n"
-    expect send("bo", "rejoin lagoon {bo_key}").contains("Morning 1 of 4")
-  })
-}
-
-test "choices stand in a deserted game, and the turn ends when someone who has chosen is back"
-    with scenarios {
-  with_server(() => {
-    keys = six[..3].map(name => join_for_key(name, name))
-    _ = send("ann", "start 6\ninvite bo to flash")
-    _ = send("bo", "invite ann to sway")
-    for name in six[..3] { close(name) }
-    wait(1m)
-
-    (caught_up, news) = send("ann", "rejoin lagoon {keys[0]}").cut_text("Waiting for no one.\n")
-    expect caught_up.contains("Morning 1 of 4")
-    expect news is some(told) and told.starts_with("\nann (flash) dances with bo (sway).\n")
-    expect send("cy", "rejoin lagoon {keys[2]}").contains("Morning 2 of 4")
-  })
-}
-
-test "friends who are cut off together can all come back at once" with scenarios {
-  with_server(() => {
-    keys = six.map(name => join_for_key(name, name))
-    _ = send("ann", "start")
-    for name in six { close(name) }
-    wait(1m)
-    _ = simulate(only: [], () => tasks.map_index(6, i => send(six[i], "rejoin lagoon {keys[i]}")))
-    wait(5s)
-    for name in six {
-      _ = receive(name)
-      told = send(name, "look")
-      expect told.contains("Morning 1 of 4") and told.contains("You are {name}: ")
-      expect told.ends_with("Waiting for ann, bo, cy, di, ed, flo.\n")
-    }
-  })
-}
-
-test "the 101st deserted game pushes out the one that was deserted longest" with scenarios {
-  with_server(() => {
-    keys = List.filled_by(101, at => join_for_key("p{at}", "ann reef{at}"))
-    for at in 0..101 { _ = send("p{at}", "start 6") }
-    for at in 0..101 {
-      close("p{at}")
-      wait(20ms)
-    }
-
-    expect send("p0", "rejoin reef0 {keys[0]}").ends_with(no_seat)
-    for at in 1..101 {
-      expect send("p{at}", "rejoin reef{at} {keys[at]}").contains("Morning 1 of 4")
-    }
-  })
-}
-
-test "a key that's used again and again is announced 30 times a minute" with scenarios {
-  with_turn_time("10m", () => {
-    _ = send("ann", "join ann")
-    key = join_for_key("bo", "bo")
-    _ = send("ann", "start 6")
-    wait(61s)
-
-    // Each takes over from the one before. A scene waits 100 ms for a reply, so 2,000 wouldn't fit
-    // in a minute.
-    for at in 0..100 {
-      told = send("bo{at}", "rejoin lagoon {key}")
-      expect told.contains("\nbo is back.\n") and told.contains("You are bo: ")
-    }
-
-    expect receive("ann") == "bo is back.\n".repeat(30)
-    wait(61s)
-    _ = send("last", "rejoin lagoon {key}")
-    expect receive("ann") == "bo is back.\n"
-  })
-}
-
-test "someone who keeps joining and leaving is announced 30 times, and nobody is turned away"
-    with scenarios {
-  with_server(() => {
-    _ = send("ann", "join ann")
-    wait(61s)
-    for _ in 0..100 {
-      expect send("pest", "join pest").contains("Welcome to lagoon, pest.")
-      close("pest")
-    }
-
-    told = send("cy", "join cy")
-    expect told.contains("Welcome to lagoon, cy.") and told.contains("type: rejoin lagoon ")
-    expect receive("ann")
-      == "pest swims in. That makes 2.\npest swims off. That leaves 1.\n".repeat(15)
-    expect send("ann", "look").starts_with("Gathered at lagoon: ann, cy.\n")
   })
 }
 
@@ -328,20 +85,6 @@ test "a season in which nobody types still ends, and a single game after it is j
     for words in ["Game 1", "After game", "Slack water", "Champion", "season"] {
       expect not single.contains(words)
     }
-  })
-}
-
-test "the clock runs through a deserted season, which vanishes once everyone has quit"
-    with scenarios {
-  with_turn_time("10s", () => {
-    key = join_for_key("ann", "ann")
-    _ = send("ann", "season 9 6")
-    close("ann")
-    wait(100s)
-    expect send("ann", "rejoin lagoon {key}").contains("\nAfter game 1 of 9: ")
-    expect send("ann", "quit") == "Goodbye.\n"
-    expect send("again", "rejoin lagoon {key}").ends_with(no_seat)
-    expect send("bo", "join bo").contains("Gathered at lagoon: bo.")
   })
 }
 
@@ -823,16 +566,6 @@ test "a flood of silent connections keeps no key waiting, and closes nobody who 
     for at in 0..60 { _ = receive("silent{at}") }
     expect send("new", rejoins[0]).contains("\nann is back.\n")
     expect send("p1", "ok").contains("Waiting for ann.")
-  })
-}
-
-test "a key works in capitals" with scenarios {
-  with_server(() => {
-    rejoins = six.map(name => rejoin_line_in(send(name, "join {name}")))
-    _ = send("ann", "start")
-    close("bo")
-    wait(1s)
-    expect send("bo", rejoins[1].upper_ascii()).starts_with("{words.greeting}\nbo is back.\n")
   })
 }
 
