@@ -208,7 +208,7 @@ of them:
   are kept. src/comeback.tests compares random comings and goings with a model.
 - Proved: When the server's own code makes room, it closes nobody on its list of those who have seats.
 - Only tested: that this list is right, that the listener closes none of them either, that a `join` can't
-  take the room that's kept for keys, and that those without a seat are cleared out of it. src/main.tests
+  take the room that's kept for keys, and that those without a seat are cleared out of it. src/scenes/full_sea.tests
   tries a key after random crowds of strangers, and test/full.py fills the built server.
 - Proved: The limit on announcing comings and goings lets at most 30 through in any 60 seconds. It only
   holds one back if the last 30 came within that time, and then doesn't count it.
