@@ -62,7 +62,7 @@ async def check_hurried_turn(reef):
 
 
 async def main():
-    async with server():
+    with server():
         began = time.monotonic()
         with busy_crowd(began + 113):
             silent = []

@@ -68,7 +68,7 @@ async def check_gathering():
 
 
 async def main():
-    async with server():
+    with server():
         gathering, *results = await asyncio.gather(
             check_gathering(), *map(check_outage, range(CASES)), return_exceptions=True)
     failures = [result for result in results if not isinstance(result, (int, float))]

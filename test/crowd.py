@@ -2,45 +2,20 @@
 """Sends a crowd at a server that has little memory.
 
 The server has to turn the crowd away before it runs out, so that a game under way can finish, even
-while it keeps as many deserted games as it can."""
-import contextlib
-import os
-import re
-import resource
-import socket
-import subprocess
+while it keeps as many deserted games as it can.
 
-ADDRESS = ("127.0.0.1", int(os.environ["PORT"]))
+Its clients are plain sockets. A Person goes on reading in the background, and some of these have to
+stop."""
+import contextlib
+import re
+import socket
+
+from harness import ADDRESS, connect_plainly, receive_until, server
+
 CROWD = 900  # more than either server's memory can hold
 DESERTED = 100  # how many deserted games are kept
 TURNS = ["Morning 1", "Morning 2", "Morning 3", "wave 1", "wave 2", "wave 3", "wave 4"]
 BREAK = "Slack water"
-
-
-@contextlib.contextmanager
-def small_server(memory):
-    server = subprocess.Popen([os.environ["PROGRAM"], "--listen", "%s:%d" % ADDRESS],
-                              stdout=subprocess.PIPE, env={**os.environ, "STET_MEMORY": memory})
-    try:
-        server.stdout.readline()
-        yield
-    finally:
-        server.terminate()
-        code = server.wait()
-    assert code == 0, "the server didn't stop cleanly"
-
-
-def read_until(client, *endings):
-    told = ""
-    while not any(ending in told for ending in endings):
-        more = client.recv(1 << 16).decode()
-        assert more, f"cut off after {told!r}"
-        told += more
-    return told
-
-
-def connect():
-    return socket.create_connection(ADDRESS, timeout=30)
 
 
 def connect_narrowly():
@@ -59,7 +34,7 @@ def stop_reading(client):
 
 def play_alone(client):
     client.sendall(b"start 10\n" + b"rest\n" * 3)
-    read_until(client, "wave 1")
+    receive_until(client, "wave 1")
 
 
 def desert_large_game(reef, games):
@@ -69,16 +44,16 @@ def desert_large_game(reef, games):
     a heading that it shows."""
     names = [f"seahorsenumber{seat:02}" for seat in range(10)]
     with contextlib.ExitStack() as clients:
-        players = [clients.enter_context(connect()) for _ in names]
+        players = [clients.enter_context(connect_plainly()) for _ in names]
         for name, player in zip(names, players):
             player.sendall(f"join {name} {reef}\n".encode())
-            rejoin = re.search(r"rejoin .*\n", read_until(player, "Gathered"))[0]
+            rejoin = re.search(r"rejoin .*\n", receive_until(player, "Gathered"))[0]
         players[0].sendall(b"start\n" if games == 1 else f"season {games}\n".encode())
 
         *turns, last = TURNS if games == 1 else (TURNS + [BREAK]) * (games - 1)
         for turn in turns:
             for seat, player in enumerate(players):
-                read_until(player, turn)
+                receive_until(player, turn)
                 guests = " ".join(names[(seat + step) % 10] for step in (1, 5, 9))
                 if turn.startswith("Morning"):
                     player.sendall(f"invite {guests} to circle\n".encode())
@@ -88,7 +63,7 @@ def desert_large_game(reef, games):
                     player.sendall(f"link {names[(seat + 1) % 10]}\n".encode())
 
         for player in players:
-            read_until(player, last)
+            receive_until(player, last)
         for player in players:
             drop(player)
     return rejoin, last
@@ -104,27 +79,27 @@ def drop(client):
 def desert_many_games(games=1):
     """Deserts more games than memory could hold, and returns a line to rejoin each that's kept."""
     for number in range(10_000):
-        with connect() as client:
+        with connect_plainly() as client:
             client.sendall(f"join ann solo{number}\nstart 6\n".encode())
-            read_until(client, "Morning 1")
+            receive_until(client, "Morning 1")
             drop(client)
     return [desert_large_game(f"desertedreef{number:04}", games) for number in range(DESERTED)]
 
 
 def check_crowd(open_connection, behave, memory="32M", fewest=30, prepare=list):
     """However the crowd behaves, ten who came first can play their game to its end."""
-    with small_server(memory), contextlib.ExitStack() as clients:
+    with server(STET_MEMORY=memory), contextlib.ExitStack() as clients:
         rejoins = prepare()
-        players = [clients.enter_context(connect()) for _ in range(10)]
+        players = [clients.enter_context(connect_plainly()) for _ in range(10)]
         for seat, player in enumerate(players):
             player.sendall(f"join p{seat}\n".encode())
-            read_until(player, "Gathered")
+            receive_until(player, "Gathered")
         players[0].sendall(b"start\n")
 
         for number in range(CROWD):
             client = clients.enter_context(open_connection())
             client.sendall(f"join stranger reef{number}\n".encode())
-            if "full" in read_until(client, "Gathered", "The sea is full"):
+            if "full" in receive_until(client, "Gathered", "The sea is full"):
                 break
             behave(client)
         assert fewest <= number < CROWD - 1, f"{number} were let in"
@@ -132,31 +107,27 @@ def check_crowd(open_connection, behave, memory="32M", fewest=30, prepare=list):
         # Those without a seat can hold as much memory, in the room that's kept for keys.
         for number in range(CROWD):
             client = clients.enter_context(connect_narrowly())
-            if "full" in read_until(client, "join NAME", "The sea is full"):
+            if "full" in receive_until(client, "join NAME", "The sea is full"):
                 break
             stop_reading(client)
         assert number < CROWD - 1, "nobody was turned away"
 
         for turn in TURNS:
             for player in players:
-                read_until(player, turn)
+                receive_until(player, turn)
                 player.sendall(b"rest\n")
         for player in players:
-            read_until(player, "The tide turns")
+            receive_until(player, "The tide turns")
             drop(player)
 
         for rejoin, heading in rejoins:
-            with connect() as client:
+            with connect_plainly() as client:
                 client.sendall(rejoin.encode())
-                read_until(client, heading)
+                receive_until(client, heading)
                 drop(client)
 
 
-# It should be memory that limits the server, and not files.
-_, most_files = resource.getrlimit(resource.RLIMIT_NOFILE)
-resource.setrlimit(resource.RLIMIT_NOFILE, (most_files, most_files))
-
-check_crowd(connect, play_alone)
+check_crowd(connect_plainly, play_alone)
 check_crowd(connect_narrowly, stop_reading)
 
 # This is the least memory that a server can be given.

@@ -7,7 +7,7 @@ from harness import connect, gather, ranking_in, server
 
 
 async def main():
-    async with server():
+    with server():
         cy, di, ed = await gather("lagoon", "cy", "di", "ed")
         await cy.ask("season 3 6", "A flash")
         ranking = ranking_in(await di.read_until("A flash"))

@@ -20,7 +20,7 @@ async def fill_with_strangers():
 
 
 async def check_settled_crowd():
-    async with server(STET_MEMORY="32M"):
+    with server(STET_MEMORY="32M"):
         ann, bo = await gather("lagoon", "ann", "bo")
         ann.type("start 6")
         ranking = ranking_in(await bo.read_until("A flash"))
@@ -52,7 +52,7 @@ async def come_back(person):
 
 async def check_stream_of_joins():
     """Each is refused, and keeps its own end open. Nobody waits for the one before them."""
-    async with server(STET_MEMORY="16M"):
+    with server(STET_MEMORY="16M"):
         [bo] = await gather("lagoon", "bo")
         crowd = await fill_with_strangers()
         comebacks = []

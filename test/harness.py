@@ -7,6 +7,7 @@ import re
 import resource
 import socket
 import struct
+import subprocess
 import time
 
 ADDRESS = ("127.0.0.1", int(os.environ["PORT"]))
@@ -14,19 +15,20 @@ SO_ATTACH_FILTER, SO_DETACH_FILTER = 26, 27
 DROP_EVERY_PACKET = ctypes.create_string_buffer(struct.pack("HBBI", 0x06, 0, 0, 0))  # BPF: return 0
 
 
-@contextlib.asynccontextmanager
-async def server(*arguments, **environment):
+@contextlib.contextmanager
+def server(**environment):
+    """Runs the server for the length of a `with`, and checks that it then stops cleanly."""
+    # It should be memory that limits the server, and not files.
     _, most_files = resource.getrlimit(resource.RLIMIT_NOFILE)
     resource.setrlimit(resource.RLIMIT_NOFILE, (most_files, most_files))
-    process = await asyncio.create_subprocess_exec(
-        os.environ["PROGRAM"], "--listen", "%s:%d" % ADDRESS, *arguments,
-        stdout=asyncio.subprocess.PIPE, env={**os.environ, **environment})
-    try:
-        await process.stdout.readline()
-        yield
-    finally:
-        process.terminate()
-        code = await process.wait()
+    with subprocess.Popen([os.environ["PROGRAM"], "--listen", "%s:%d" % ADDRESS],
+                          stdout=subprocess.PIPE, env={**os.environ, **environment}) as process:
+        try:
+            process.stdout.readline()
+            yield
+        finally:
+            process.terminate()
+            code = process.wait()
     assert code == 0, "the server didn't stop cleanly"
 
 
@@ -79,6 +81,21 @@ async def gather(reef, *names):
         person.rejoin = re.search(r"rejoin .*", told)[0]
         people.append(person)
     return people
+
+
+def connect_plainly():
+    """Returns a blocking socket, for a script that can't use a Person and says why."""
+    return socket.create_connection(ADDRESS, timeout=30)
+
+
+def receive_until(client, *endings):
+    """Reads from a blocking socket until one of these has arrived, and returns all that it read."""
+    told = ""
+    while not any(ending in told for ending in endings):
+        more = client.recv(1 << 16).decode()
+        assert more, f"cut off after {told!r}"
+        told += more
+    return told
 
 
 def ranking_in(told):

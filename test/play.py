@@ -3,40 +3,37 @@
 
 Each ending, total and champion is checked against the spec, using only what the players were told."""
 import asyncio
-import os
 import random
 import re
-import socket
 import time
+
+from harness import connect, connect_plainly, server
 
 REEFS = 40
 SEASONS = 10
-PORT = int(os.environ["PORT"])
 AFTER_A_GAME = ("Gathered", "Game ")
 
 
-async def read_until(reader, *endings):
-    """Returns the lines up to and including the first that starts with one of `endings`."""
-    lines = []
-    while not lines or not lines[-1].startswith(endings):
-        line = (await reader.readline()).decode()
-        assert line and not line.startswith("!"), (lines, line)
-        lines.append(line.rstrip("\n"))
+async def accepted_lines(person, *beginnings):
+    """Returns the lines up to one with these beginnings. No move here may be refused."""
+    lines = (await person.read_until("!", *beginnings)).split("\n")[:-1]
+    assert not lines[-1].startswith("!"), lines
     return lines
 
 
 async def join(name, reef):
-    reader, writer = await asyncio.open_connection("127.0.0.1", PORT)
-    writer.write(f"join {name} {reef}\r\n".encode())
-    await read_until(reader, "Gathered")
-    return reader, writer
+    """Unlike the harness's `gather`, this ends its line as telnet does."""
+    person = await connect()
+    person.type(f"join {name} {reef}\r")
+    await accepted_lines(person, "Gathered")
+    return person
 
 
-async def play(reader, writer, rng):
+async def play(person, rng):
     """Plays one seat, and returns the ranking that it was dealt and the lines of the ending."""
     dealt = None
     while True:
-        lines = await read_until(reader, "Invite up", "Reach for", "You hold", *AFTER_A_GAME)
+        lines = await accepted_lines(person, "Invite up", "Reach for", "You hold", *AFTER_A_GAME)
         if lines[-1].startswith(AFTER_A_GAME):
             return dealt, lines[lines.index("~~~ The tide turns ~~~"):]
 
@@ -46,11 +43,11 @@ async def play(reader, writer, rng):
         assert ranking == dealt, "a ranking changed"
 
         if lines[-1].startswith("Invite"):
-            writer.write(f"invite {' '.join(rng.sample(ranking[:4], 2))} to sway\n".encode())
+            person.type(f"invite {' '.join(rng.sample(ranking[:4], 2))} to sway")
         elif lines[-1].startswith("Reach"):
             loose = [row for row in rows if "linked" not in row]
             willing = [row for row in loose[:3] if "reached" in row]
-            writer.write(f"link {rng.choice(willing[:1] + loose[:1]).split()[1]}\n".encode())
+            person.type(f"link {rng.choice(willing[:1] + loose[:1]).split()[1]}")
 
 
 def check_ending(rankings, ending):
@@ -76,9 +73,9 @@ def check_ending(rankings, ending):
     return {name: int(points) for name, points, *_ in table}
 
 
-async def play_and_check(names, connections, rng):
+async def play_and_check(names, people, rng):
     """Returns the lines of the game's ending, and each player's points."""
-    results = await asyncio.gather(*(play(*connection, rng) for connection in connections))
+    results = await asyncio.gather(*(play(person, rng) for person in people))
     ending = results[0][1]
     assert all(told == ending for _, told in results)
     return ending, check_ending({name: dealt for name, (dealt, _) in zip(names, results)}, ending)
@@ -86,22 +83,22 @@ async def play_and_check(names, connections, rng):
 
 async def play_game(number):
     names = [f"p{seat}" for seat in range(6 + number % 5)]
-    connections = [await join(name, f"reef{number}") for name in names]
-    connections[0][1].write(b"start\n")
-    await play_and_check(names, connections, random.Random(number))
-    for _, writer in connections:
-        writer.close()
+    people = [await join(name, f"reef{number}") for name in names]
+    people[0].type("start")
+    await play_and_check(names, people, random.Random(number))
+    for person in people:
+        person.writer.close()
 
 
 async def play_season(number):
     """The first is the largest that there can be, with ten players and nine games."""
     names, games = [f"p{seat}" for seat in range(10 - number % 5)], 9 - number % 8
-    connections = [await join(name, f"season{number}") for name in names]
-    connections[0][1].write(f"season {games}\n".encode())
+    people = [await join(name, f"season{number}") for name in names]
+    people[0].type(f"season {games}")
     rng = random.Random(number)
     scores = {name: (0, 0) for name in names}  # the total, and how often the pair lasted
     for game in range(1, games + 1):
-        ending, points = await play_and_check(names, connections, rng)
+        ending, points = await play_and_check(names, people, rng)
         for name, (total, lasted) in scores.items():
             scores[name] = (total + points[name], lasted + (points[name] > 0))
         order = sorted(names, key=scores.get, reverse=True)
@@ -109,59 +106,51 @@ async def play_season(number):
         assert f"After game {game} of {games}: {totals}." in ending, (scores, ending)
         if game < games:
             assert ending[-1] == f"Game {game + 1} of {games} is next. Type: ready", ending
-            for _, writer in connections:
-                writer.write(b"ready\n")
+            for person in people:
+                person.type("ready")
 
     best = max(scores.values())
     champions = ", ".join(name for name in names if scores[name] == best)
     assert ending[-3] == (f"Champion: {champions}." if best[0] else "Nobody wins the season."), ending
-    for _, writer in connections:
-        writer.close()
+    for person in people:
+        person.writer.close()
 
 
 async def hurry_dawdlers():
     """Half of the largest table hurries the other half, 10,000 times over."""
     names = [f"seahorsenumber{seat:02}" for seat in range(10)]
-    connections = [await join(name, "hurried") for name in names]
-    connections[0][1].write(b"start\n")
-    for reader, _ in connections:
-        await read_until(reader, "A flash")
-    for reader, writer in connections[:5]:
-        writer.write(b"rest\n")
-        await read_until(reader, "Chosen")
+    people = [await join(name, "hurried") for name in names]
+    people[0].type("start")
+    for person in people:
+        await accepted_lines(person, "A flash")
+    for person in people[:5]:
+        person.type("rest")
+        await accepted_lines(person, "Chosen")
 
     hurried = time.monotonic()
-    reader, writer = connections[0]
+    person = people[0]
     for _ in range(100):
-        writer.write(b"hurry\n" * 100)
+        person.type("\n".join(["hurry"] * 100))
         for _ in range(100):
-            await read_until(reader, f"{names[0]} says hurry! ")
+            await accepted_lines(person, f"{names[0]} says hurry! ")
 
     dawdlers = ", ".join(names[5:])
-    for reader, _ in connections[1:]:
-        assert await read_until(reader, "Time is up") == [
+    for person in people[1:]:
+        assert await accepted_lines(person, "Time is up") == [
             f"{names[0]} says hurry! 20 seconds left for {dawdlers}.", f"Time is up for {dawdlers}."]
         assert time.monotonic() - hurried >= 20
-        assert (await read_until(reader, "~~~ Morning 2"))[-1].endswith("(120 seconds left)")
-    for _, writer in connections:
-        writer.close()
+        assert (await accepted_lines(person, "~~~ Morning 2"))[-1].endswith("(120 seconds left)")
+    for person in people:
+        person.writer.close()
 
 
 async def main():
-    server = await asyncio.create_subprocess_exec(
-        os.environ["PROGRAM"], "--listen", f"127.0.0.1:{PORT}", stdout=asyncio.subprocess.PIPE)
-    try:
-        await server.stdout.readline()
-
+    with server():
         # This client asks for megabytes and reads none of it, which mustn't delay the games.
-        with socket.create_connection(("127.0.0.1", PORT)) as deaf:
+        with connect_plainly() as deaf:
             deaf.sendall(b"join deaf\nstart 10\n" + b"look\n" * 10_000)
             playing = [*map(play_game, range(REEFS)), *map(play_season, range(SEASONS))]
             await asyncio.wait_for(asyncio.gather(*playing, hurry_dawdlers()), 50)
-    finally:
-        server.terminate()
-        code = await server.wait()
-    assert code == 0, "the server didn't stop cleanly"
 
 
 asyncio.run(main())

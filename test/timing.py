@@ -1,42 +1,33 @@
 #!/usr/bin/env python3
-"""Checks that how long a deal takes doesn't tell a player which partner would last."""
-import os
+"""Checks that how long a deal takes doesn't tell a player which partner would last.
+
+Its client is a plain socket, so that an event loop's own delays don't blur the times."""
 import re
-import socket
 import statistics
-import subprocess
 import time
 
-ADDRESS = ("127.0.0.1", int(os.environ["PORT"]))
+from harness import connect_plainly, receive_until, server
+
 GAMES = 1000
 MOST_CORRELATION = 0.2  # over six times what chance alone typically gives
-
-
-def read_until(client, ending):
-    told = ""
-    while ending not in told:
-        more = client.recv(1 << 16).decode()
-        assert more, f"cut off after {told!r}"
-        told += more
-    return told
 
 
 def play(client, players):
     """Returns how long the deal took, and the seat of ann's partner in the harmony, or None."""
     began = time.perf_counter()
     client.sendall(f"start {players}\n".encode())
-    told = read_until(client, "or rest\n")
+    told = receive_until(client, "or rest\n")
     took = time.perf_counter() - began
     seats = ["ann"] + re.search(r"From the wild: (.*)\.", told)[1].split(", ")
 
     # Any rests that come after the ending are refused, and the help marks the last reply.
     client.sendall(b"rest\n" * 7 + b"help\n")
-    partner = re.search(r"would all have lasted: ann and (\w+)", read_until(client, "swim away\n"))
+    partner = re.search(r"would all have lasted: ann and (\w+)", receive_until(client, "swim away\n"))
     return took, partner and seats.index(partner[1])
 
 
 def check_deals(players):
-    with socket.create_connection(ADDRESS, timeout=30) as client:
+    with connect_plainly() as client:
         client.sendall(f"join ann reef{players}\n".encode())
         games = []
         for _ in range(10 * GAMES):
@@ -54,12 +45,6 @@ def check_deals(players):
     assert abs(correlation) < MOST_CORRELATION, "a deal's time gives its harmony away"
 
 
-server = subprocess.Popen([os.environ["PROGRAM"], "--listen", "%s:%d" % ADDRESS],
-                          stdout=subprocess.PIPE)
-try:
-    server.stdout.readline()
+with server():
     check_deals(10)
     check_deals(9)
-finally:
-    server.terminate()
-    server.wait()
