@@ -76,7 +76,7 @@ fn Sea.call_time(edit self, edit tx: Tx, name: Name) {
 // makes room too, but only by evicting those who have never typed a line.
 pub fn keep_room() {
   while tasks.sleep(clock_tick) is :woke {
-    if shared_state.read(Shared, sea => sea.overflow()) == 0 { continue }
+    if shared_state.read(Shared, sea => sea.kept_room_in_use()) == 0 { continue }
     tasks.isolated(
       () => shared_state.change(Shared, (sea, tx) => sea.make_room(edit tx))
     ) catch why {
@@ -85,8 +85,12 @@ pub fn keep_room() {
   }
 }
 
-// How much of the room for keys is in use.
-pub fn Sea.overflow(self) -> Size { max(@clients.size() - @open_room, 0) }
+// Whether a `join` is refused. This only counts those who have seats.
+fn Sea.is_full(self) -> Bool { @seated.size() >= @open_room }
+
+// How much of the room for keys is in use. This counts every connection, so some of it can be in
+// use though the sea isn't full.
+pub fn Sea.kept_room_in_use(self) -> Size { max(@clients.size() - @open_room, 0) }
 
 // Closes those who have gone longest without a seat.
 fn Sea.make_room(edit self, edit tx: Tx) {
@@ -98,7 +102,7 @@ fn Sea.make_room(edit self, edit tx: Tx) {
     (_, client) => now - client.connected >= seatless_time and not client.outbox.is_last
   )
   seatless = lingering.filter(client => not @seated.has(client)).sorted_by(client => Int(client))
-  for client in seatless.first_items(@overflow()) {
+  for client in seatless.first_items(@kept_room_in_use()) {
     @tell(edit tx, client, words.full, is_last: true)
   }
 }
@@ -195,7 +199,7 @@ fn Sea.reef_of(self, client: ClientId) -> Name {
 
 fn Sea.join(edit self, edit tx: Tx, client: ClientId, name: Name, reef_name: Name) {
   @check_is_outside(client)
-  if @seated.size() >= @open_room { return @tell(edit tx, client, words.full, is_last: true) }
+  if @is_full() { return @tell(edit tx, client, words.full, is_last: true) }
 
   @seated.put(client, reef_name)
   if not @reefs.has(reef_name) { @reefs.put(reef_name, Reef(reef_name, @turn_time)) }

@@ -24,7 +24,7 @@ pub fn game_look(
   awaited: [Name],
 ) -> Text {
   var lines: List<Text> = [turn_briefing(seen, names, seconds)]
-  if in_season is some(season) and season.results.size > 0 { lines.push(totals(season, names)) }
+  if in_season is some(season) and season.results.size > 0 { lines.push(standings(season, names)) }
   lines.append(recap(seen, names))
   lines.push(waiting_for(awaited))
   lines.join("\n")
@@ -32,7 +32,7 @@ pub fn game_look(
 
 pub fn break_look(slack: SlackWater, names: [Name], seconds: Int, awaited: [Name]) -> Text {
   briefing = break_briefing(slack.season, seconds)
-  "\n{slack.ending}\n{totals(slack.season, names)}\n{briefing}\n{waiting_for(awaited)}"
+  "\n{slack.ending}\n{standings(slack.season, names)}\n{briefing}\n{waiting_for(awaited)}"
 }
 
 // Who has gathered, and how to begin. `hint` is the command that it suggests.
@@ -48,7 +48,7 @@ pub fn gathering(reef: Name, names: [Name], hint: Str = "start") -> Text {
 
 // What a player is told as a morning or a wave begins.
 pub fn turn_briefing(seen: View, names: [Name], seconds: Int) -> Text {
-  "\n{heading(seen.turn)}  ({time_left(seconds)})\n{standing(seen, names)}\n{prompt(seen, names)}"
+  "\n{heading(seen.turn)}  ({time_left(seconds)})\n{ranking_table(seen, names)}\n{prompt(seen, names)}"
 }
 
 pub fn break_briefing(season: Season, seconds: Int) -> Text {
@@ -74,7 +74,7 @@ pub fn hurry_call(sender: Name, seconds: Int, awaited: [Name]) -> Text {
 }
 
 // What the player knows of each seahorse, as a table in the order of their ranking.
-fn standing(seen: View, names: [Name]) -> Text {
+fn ranking_table(seen: View, names: [Name]) -> Text {
   var rows: List<List<Text>> = [["", "seahorse", "looks", "is known to want", "toward you"]]
   for place, other in seen.others {
     rows.push([
@@ -263,7 +263,8 @@ pub fn game_heading(season: Season) -> Text { "~~~ {next_game(season)} ~~~" }
 
 fn next_game(season: Season) -> Text { "Game {season.results.size + 1} of {season.games}" }
 
-pub fn totals(season: Season, names: [Name]) -> Text {
+// A season's totals so far, with the leader first.
+pub fn standings(season: Season, names: [Name]) -> Text {
   entries = season.standings().map(entry => "{names[entry.seat]} {entry.total}")
   "After game {season.results.size} of {season.games}: {entries.join(", ")}."
 }

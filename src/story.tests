@@ -20,7 +20,7 @@ test "a dance is told to everyone, and a glow to the partner" {
   told = play_turn(edit played)
   expect told[3] == "ann (flash) dances with cy (circle)."
   expect told[0] == "{told[3]}\nOnly you notice that cy feels warm: you're its 3rd or 4th choice."
-  expect standing(view.of(played, 0), names) == """
+  expect ranking_table(view.of(played, 0), names) == """
     You are ann: gold waltz kelp. You want kelp 1st, gold 2nd, waltz 3rd.
     Your secret ranking:
            seahorse  looks              is known to want  toward you
@@ -39,7 +39,7 @@ test "a link is told to everyone, and a missed reach to the one it was for" {
   told = play_turn(edit played)
   expect told[0] == "ann and bo link tails." and told[2] == told[0]
   expect told[3] == "{told[0]}\nYou feel cy reach for your tail."
-  expect standing(view.of(played, 3), names).contains("  has reached for you\n")
+  expect ranking_table(view.of(played, 3), names).contains("  has reached for you\n")
   expect play_turn(edit played)[3] == "No tails meet."
 
   reach(edit played, [(2, 3)])
@@ -83,14 +83,14 @@ test "no name makes two seahorses seem to have the same partner" {
   seen = view.of(played, 0)
 
   // Only a word that the table itself uses could be mistaken for one.
-  for word in standing(seen, names).lower_ascii().words() {
+  for word in ranking_table(seen, names).lower_ascii().words() {
     name = Name.of(word.trim_chars(ascii_set(".,:"))) else continue
     if names.has(name) { continue }
 
     for seat in 0..names.size {
       var renamed = copy names
       renamed[seat] = name
-      table_text = standing(seen, renamed)
+      table_text = ranking_table(seen, renamed)
       last_cells = table_text.lines().last_items(5).filter_map(row => row.split_text("  ").last())
       expect Set.of(last_cells.map(cell => Text(cell))).size == 5
     }
@@ -104,7 +104,7 @@ test "a glow is still shown once that seahorse has linked with another" {
   for _ in 0..game.dance_mornings { played.end_turn() }
   reach(edit played, [(2, 3), (3, 2)])
   played.end_turn()
-  expect standing(view.of(played, 0), names).contains("  warm, linked to di\n")
+  expect ranking_table(view.of(played, 0), names).contains("  warm, linked to di\n")
 }
 
 test "nothing that's known of a seahorse hides anything else in its row" {
@@ -125,7 +125,7 @@ test "nothing that's known of a seahorse hides anything else in its row" {
           reaches_for_viewer,
         }
 
-        is_new = tables.add(standing(seen, names))
+        is_new = tables.add(ranking_table(seen, names))
         expect is_new
       }
     }
@@ -166,7 +166,7 @@ test "a recap has each morning's dances as the news told them, and then this tur
 test "the totals name every seahorse, and the crown may be shared or go to nobody" {
   first: List<Int> = [5, 4, 3, 5, 2, 4]
   blank = List.filled(6, 0)
-  expect totals(season.with_points([first]), names)
+  expect standings(season.with_points([first]), names)
     == "After game 1 of 2: ann 5, di 5, bo 4, flo 4, cy 3, ed 2."
   expect crowning(season.with_points([first, [0, 0, 2, 0, 1, 0]]), names) == "Champion: cy."
   expect crowning(season.with_points([first, blank]), names) == "Champion: ann, di."

@@ -64,12 +64,13 @@ pub fn handle_connection(edit connection: listener.Connection) {
 }
 
 // The listener keeps an ended connection open for a while, in case more input arrives. A stream of
-// refused joins would fill the room for keys that way, so a full sea doesn't wait. It does if input
-// is unread, since closing would then be a reset, which could lose the last message.
+// refused joins would fill the room for keys that way, so this doesn't wait while any of that room
+// is in use. It does if input is unread, since closing would then be a reset, which could lose the
+// last message.
 fn hang_up(edit connection: listener.Connection) {
   connection.flush()
-  is_full = shared_state.read(Shared, state => state.overflow() > 0)
-  if is_full and Net.peek(connection.socket) is :quiet { Net.close(connection.socket) }
+  needs_room = shared_state.read(Shared, state => state.kept_room_in_use() > 0)
+  if needs_room and Net.peek(connection.socket) is :quiet { Net.close(connection.socket) }
 }
 
 // Has the system end the connection if the machine at its other end stops answering. That machine

@@ -1,4 +1,5 @@
-// What the server says to a client that isn't in a game yet.
+// What the server says in the same words to every client, wherever it is. story.stet lays out a
+// game.
 import ./game
 import ./season
 
@@ -7,6 +8,8 @@ pub const greeting = """
   Type: join NAME, or help
   """
 
+// For a `join` that's refused, and for any connection that's closed or turned away for lack of
+// room.
 pub const full = "The sea is full. Try again later."
 
 pub const help = """

@@ -63,8 +63,8 @@ fn Reef.end_game(edit self, finished: Game) {
   @tell_everyone("\n{ending}")
   if edit in_season is some(season) {
     season.record(finished)
-    totals = story.totals(season, names)
-    @tell_everyone(totals)
+    standings = story.standings(season, names)
+    @tell_everyone(standings)
     if not season.is_over() {
       @stage = :slack_water(SlackWater { season, ending })
       return @begin_turn()
@@ -72,7 +72,7 @@ fn Reef.end_game(edit self, finished: Game) {
 
     crowning = story.crowning(season, names)
     @tell_everyone(crowning)
-    ending += "\n{totals}\n{crowning}"
+    ending += "\n{standings}\n{crowning}"
   }
 
   @stage = :gathering(ending)

@@ -9,15 +9,15 @@ spec fn carries_on(was: Game, now: Game) -> Bool {
     and was.steps.is_prefix_of(now.steps)
 }
 
-// The ending of the game that had this deal has been told. In a season, so have totals that add
-// just that game. A break then begins from those totals, unless it was the last game. A reef
+// The ending of the game that had this deal has been told. In a season, so have standings that add
+// just that game. A break then begins from those standings, unless it was the last game. A reef
 // that gathers again keeps that ending.
 spec fn has_ended(dealt: Deal, in_season: Season?, after: Stage) -> Bool {
   any story.ending(ended, _) returned told {
     ended.turn is :over
       and ended.deal == dealt
       and if in_season is some(season) {
-        any story.totals(counted, _) returned _ {
+        any story.standings(counted, _) returned _ {
           adds_game(season, ended, counted)
             and if after is :slack_water(slack) {
               slack.season == counted
