@@ -61,7 +61,7 @@ test "of those with the top total, the one whose pair lasted most often is champ
   play_close_contest(people)
   expect ask(people[0], "look")
     .ends_with("the perch.\n{after_close_contest}\nWaiting for ann, bo, cy, di, ed, flo.\n")
-  expect sea.peek() is some(next) and next.deal.looks != sample_games.close_contest().looks
+  expect sea.peek_game() is some(next) and next.deal.looks != sample_games.close_contest().looks
   expect play(people, sample_games.wallflowers(), [(0, 1), (2, 4), (3, 5)])
     == "After game 2 of 2: cy 5, ann 5, di 5, bo 4, flo 4, ed 3.\nChampion: cy.\n{gathered}"
 }

@@ -148,7 +148,7 @@ fn World.new(games: Int, turn_time: Int) -> World {
 
 // Call this at least once in every break.
 fn World.note_points(edit self) {
-  ending = sea.peek_ending() else return
+  ending = sea.peek_break()?.ending else return
   if @points.size == @model.games_finished() { return }
   @points.push(List.filled_by(6, seat => {
     row = ending.cut_text("\n  p{seat} ").1 else panic("each seat has a row")
@@ -252,7 +252,7 @@ fn World.expect_same_game(edit self) {
   }
 
   // Whoever is away, only a wild seahorse's moves are made for it.
-  played = sea.peek() else return
+  played = sea.peek_game() else return
   for who, person in @model.people {
     has_moved = person.has_chosen or (person.presence is :wild and played.links.is_loose(who))
     expect (played.choice_of(who) is not none) == has_moved
@@ -276,7 +276,7 @@ fn play(games: Int, pace: Pace, steps: [Step]) {
   for step in steps {
     world.apply(step)
     if not world.model.has_game() {
-      expect sea.peek() is none and sea.peek_ending() is none
+      expect not sea.is_under_way()
       if world.model.is_deserted() { expect_reef_has_vanished() }
       return
     }

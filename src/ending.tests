@@ -20,8 +20,6 @@ data Person { client: ClientId? = none, rejoin: Text = "rejoin lagoon 0" }
 // `ending` is what has to come before "Gathered at".
 data World { people: List<Person> = List.filled(3, Person {}), ending: Text = "" }
 
-fn is_gathering() -> Bool { sea.peek() is none and sea.peek_ending() is none }
-
 fn World.clients(self) -> List<ClientId> { @people.filter_map(person => person.client) }
 
 // Takes all that everyone has been sent, and notes the ending if they've just been told one.
@@ -31,7 +29,7 @@ fn World.listen(edit self) {
     if gathered is not none and before.cut_text(tide).1 is some(rest) { @ending = tide + rest }
   }
 
-  if not is_gathering() or @clients().is_empty() { @ending = "" }
+  if sea.is_under_way() or @clients().is_empty() { @ending = "" }
 }
 
 fn World.expect_ending_first(self, told: Str) { expect told.starts_with("{@ending}Gathered at ") }
@@ -41,9 +39,9 @@ fn World.arrive(edit self, who: Who) {
   client = connect()
   told = ask(client, @people[who].rejoin)
   if told.strip_prefix("p{who} is back.\n") is some(shown) {
-    if is_gathering() { @expect_ending_first(shown) }
+    if not sea.is_under_way() { @expect_ending_first(shown) }
     if replace(edit @people[who].client, client) is some(replaced) { disconnect(replaced) }
-  } else if is_gathering() {
+  } else if not sea.is_under_way() {
     joiner = connect()
     welcome = ask(joiner, "join p{who}")
     rejoin = rejoin_line_in(welcome)
@@ -54,7 +52,7 @@ fn World.arrive(edit self, who: Who) {
 
 // Someone always stays during a game, to be told its ending.
 fn World.leave(edit self, who: Who, says_quit: Bool) {
-  if @clients().size == 1 and not is_gathering() { return }
+  if @clients().size == 1 and sea.is_under_way() { return }
   client = @people[who].client.take() else return
   if says_quit { talk.type_line(client, "quit") }
   disconnect(client)
@@ -77,7 +75,7 @@ fn World.apply(edit self, step: Step) {
     }
     :play(turns) => {
       for _ in 0..turns {
-        @everyone_types(if sea.peek() is none { "ready" } else { "rest" })
+        @everyone_types(if sea.peek_game() is none { "ready" } else { "rest" })
       }
     }
   }
@@ -85,8 +83,8 @@ fn World.apply(edit self, step: Step) {
   @listen()
   for client in @clients() {
     told = ask(client, "look")
-    if is_gathering() { @expect_ending_first(told) }
-    if sea.peek() is not none { expect not told.contains(tide) }
+    if not sea.is_under_way() { @expect_ending_first(told) }
+    if sea.peek_game() is not none { expect not told.contains(tide) }
   }
 }
 

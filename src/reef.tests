@@ -1,11 +1,10 @@
 // The game in progress, secrets and all.
-pub fn peek(reef: Reef) -> Game? {
+pub fn peek_game(reef: Reef) -> Game? {
   if reef.stage is :playing(played, _) { played } else { none }
 }
 
-// In a break, how the last game's ending was told.
-pub fn peek_ending(reef: Reef) -> Text? {
-  if reef.stage is :slack_water(slack) { slack.ending } else { none }
+pub fn peek_break(reef: Reef) -> SlackWater? {
+  if reef.stage is :slack_water(slack) { slack } else { none }
 }
 
 // Swaps the deal of a game that has just begun.

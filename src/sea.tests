@@ -2,15 +2,19 @@ import clock { FakeRandom }
 import ./deal { Deal }
 import ./game { Dance, Game }
 import ./helpers/replies { key_in }
+import ./stage { SlackWater }
 
 // The game at the lagoon, secrets and all.
-pub fn peek() -> Game? {
-  shared_state.read(Shared, sea => reef.peek(try sea.reefs.get("lagoon")))
+pub fn peek_game() -> Game? {
+  shared_state.read(Shared, sea => reef.peek_game(try sea.reefs.get("lagoon")))
 }
 
-pub fn peek_ending() -> Text? {
-  shared_state.read(Shared, sea => reef.peek_ending(try sea.reefs.get("lagoon")))
+pub fn peek_break() -> SlackWater? {
+  shared_state.read(Shared, sea => reef.peek_break(try sea.reefs.get("lagoon")))
 }
+
+// Whether the lagoon is in a game or a season. If not, it's gathering or isn't there at all.
+pub fn is_under_way() -> Bool { peek_game() is not none or peek_break() is not none }
 
 // Swaps the deal of the game that has just begun at the lagoon.
 pub fn redeal(dealt: Deal) {

@@ -57,7 +57,7 @@ fn World.new(setup: Setup) -> World {
 
   for seed in [Int(setup.luck >> 1)] + setup.deal_seeds { Random.below.answer_next(seed) }
   talk.type_line(world.clients[0], "start {setup.players()}")
-  expect sea.peek()?.deal == deal.from_seeds(setup.deal_seeds)
+  expect sea.peek_game()?.deal == deal.from_seeds(setup.deal_seeds)
 
   world.listen()
   if world.heard[0].cut_text("From the wild: ").1 is some(rest) {
@@ -71,7 +71,7 @@ fn World.listen(edit self) {
   spy = @clients[@setup.spy]
   talk.type_line(spy, "look")
   for line in ["look", "rest", "join p0"] {
-    if sea.peek() is not none { talk.type_line(@passer_by, line) }
+    if sea.peek_game() is not none { talk.type_line(@passer_by, line) }
   }
 
   // Once the tide turns, there are no more secrets.
@@ -236,7 +236,7 @@ fn expect_secrets_kept(players: PlayerCount, seed: Int, length: Int) -> History 
     while history.turn is some(turn) and history.events.size < length {
       event = random_event(setup, turn, edit rng)
       history.events.push(Played { turn, event, is_accepted: world.apply(event) })
-      now = sea.peek()
+      now = sea.peek_game()
       history.turn = now?.turn
       if now is some(played) { history.steps = played.steps }
     }
