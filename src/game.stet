@@ -158,12 +158,12 @@ fn Game.foul_in(self, seat: Seat, choice: Choice) -> Foul? {
 
 // Plays the turn. Anyone who hasn't chosen rests.
 pub fn Game.end_turn(edit self) {
-  // Whatever was chosen, or wasn't, the game moves on.
+  // Whatever was chosen, or wasn't, the turn ends.
   claim never panics
   claim terminates
-  claim @turn is :over or turns_left(@turn) < turns_left(old @turn)
 
-  // No turn is skipped, unless the waves end early because two or fewer are loose.
+  // The game moves on. No turn is skipped, unless the waves end early because two or fewer are
+  // loose.
   claim if @turn is :over {
     (old @turn) is not :morning(_) and (turns_left(old @turn) <= 1 or @adrift.size <= 2)
   } else {
@@ -173,14 +173,8 @@ pub fn Game.end_turn(edit self) {
   // No choice is carried into the next turn.
   claim @turn is :over or every choice in @choices { choice is none }
 
-  // Nobody dances with a partner they didn't invite, or who didn't invite them.
-  claim every step in @steps {
-    (old @steps).has(step)
-      or (invites(old @choices, step.dancer, step.partner)
-        and invites(old @choices, step.partner, step.dancer))
-  }
-
-  // Two who invite each other always dance that morning, each with the dance that they chose.
+  // Two dance on a morning exactly when they invite each other, each with the dance that they
+  // chose.
   claim if (old @turn) is :morning(morning) {
     are_the_dances(@steps[(old @steps).size..], morning, old @choices)
   } else {
@@ -214,7 +208,8 @@ pub fn Game.end_turn(edit self) {
     }
   }
 
-  // Two who reach for each other in a wave are always linked.
+  // Two who reach for each other are always linked. Like the claim above, this covers the game's
+  // final wave, which the one about `met` leaves out.
   claim every seat, choice in old @choices {
     if (old @turn) is :wave(_) and choice is some(:reach(other)) and seat < other {
       if (old @choices).get(other) == some(:reach(seat)) { @links.partners[seat] == other }
@@ -338,24 +333,15 @@ fn link_those_who_meet(edit linked: Links, choices: [Choice?]) {
   proved require reaches_are_playable(choices, linked)
 
   claim never panics
-  claim keeps_links(old linked, linked)
   claim linked.partners == partners_after(old linked, choices)
-  claim every seat, partner in linked.partners {
-    if partner is some(other) and (old linked).partners[seat] is none {
-      choices[seat] == :reach(other)
-    }
-  }
-
-  claim every seat, choice in choices {
-    if choice is some(:reach(other)) and seat < other and choices.get(other) == some(:reach(seat)) {
-      linked.partners[seat] == other
-    }
-  }
 
   for seat, choice in choices {
-    invariant every taken, partner in linked.partners {
-      if partner is some(other) and (old linked).partners[taken] is none {
-        choices[taken] == :reach(other) and min(taken, other) < seat
+    // Tails that meet are linked when the loop reaches the earlier of their seats.
+    invariant linked.partners.size == choices.size and every held, partner in linked.partners {
+      if choices[held] is some(:reach(other)) and tails_meet(choices, held, other) {
+        partner == if min(held, other) < seat { some(other) } else { none }
+      } else {
+        partner == (old linked).partners[held]
       }
     }
 

@@ -49,7 +49,6 @@ pub fn Links.loose_seats(self) -> List<Seat> {
 pub fn Links.link(edit self, a: Seat, b: Seat) {
   require a < @partners.size, b < @partners.size, a != b, @is_loose(a), @is_loose(b)
 
-  claim @partners.size == (old @partners).size
   claim @partners[a] == b and @partners[b] == a
   claim every seat, partner in old @partners {
     if seat != a and seat != b { @partners[seat] == partner }
