@@ -58,7 +58,8 @@ pub type Reef {
     if (old @stage) is :gathering(_) and @stage is :gathering(_) { @stage == old @stage }
   }
   // Each seat keeps its name for the whole game or season, so a ranking or a total always means the
-  // same seahorses. A key lasts at least until a break ends.
+  // same seahorses. A key lasts at least until a break ends. This follows from the next claim, with
+  // those of `rejoin` and `leave`, but the proof of `leave` needs it spelled out.
   claim every method {
     if (old @stage) is not :gathering(_) and @stage is not :gathering(_) {
       keeps_seats(old @members, @members, ends_break(old @stage, @stage))
@@ -71,7 +72,8 @@ pub type Reef {
       @members == seated_after(old @stage, @stage, old @members)
     }
   }
-  // Unless I quit, my seahorse doesn't go wild. `leave` claims that of itself.
+  // Unless I quit, my seahorse doesn't go wild. `leave` claims that of itself. This names the harm
+  // without `after_break`, so it would catch a slip that the claim above shared with the code.
   claim every method except [leave] {
     if (old @stage) is not :gathering(_) and @stage is not :gathering(_) {
       every seat, was in old @members {
@@ -91,11 +93,8 @@ pub type Reef {
   claim every method {
     if (old @stage) is not :gathering(_) { @stage.turns_to_go() <= (old @stage).turns_to_go() }
   }
-  // Nobody can put off the end of a turn or a break.
-  claim every pub method {
-    if is_same_turn(old @stage, @stage) { @turn_ends <= old @turn_ends }
-  }
-  // Only `hurry` brings it forward.
+  // Nobody can put off the end of a turn or a break. Only `hurry` moves it, and claims that the new
+  // end is no later.
   claim every pub method except [hurry] {
     if is_same_turn(old @stage, @stage) { @turn_ends == old @turn_ends }
   }

@@ -105,7 +105,8 @@ pub fn Season.champions(self) -> List<Seat> {
 
   claim result.strictly_sorted((a, b) => a < b)
 
-  // Nobody is crowned over a seahorse with more points.
+  // Nobody is crowned over a seahorse with more points. This names the harm without `beats`, and is
+  // the only claim that every champion is a real seat.
   claim every seat in result {
     seat < @players and every rival in 0..@players { @total(seat) >= @total(rival) }
   }

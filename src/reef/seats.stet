@@ -74,7 +74,7 @@ pub fn Reef.leave(edit self, client: ClientId, departure: Departure) {
     }
   }
 
-  // Being cut off never turns a seahorse wild.
+  // Being cut off never turns a seahorse wild. Reef claims that of every other method.
   claim if @stage is not :gathering(_) {
     every seat, was in old @members {
       was.presence is :away(:quit)

@@ -85,8 +85,10 @@ fn Reef.choose(edit self, seat: Seat, take choice: Choice) {
 
 // The people who have yet to choose. Nobody waits for one who is away.
 fn Reef.awaited(self) -> List<Name> {
-  claim result.is_empty() == not @is_waiting_for_someone()
   claim result.size + @count_done() == only_here(@members).size
+
+  // This follows from the count, but the proof of `is_turn_ready` needs it spelled out.
+  claim result.is_empty() == not @is_waiting_for_someone()
 
   var names = List<Name>()
   for seat, member in @members {
@@ -140,8 +142,10 @@ fn Reef.end_turns_that_are_ready(edit self) {
   }
 
   claim if not (old self).is_stalled() { @stage == old @stage and @members == old @members }
-  claim if @stage is not :gathering(_) and not @has_someone_here() { @stage == old @stage }
   claim if is_same_turn(old @stage, @stage) { @turn_ends == old @turn_ends }
+
+  // This follows from the claims above, but the proof of `leave` needs it spelled out.
+  claim if @stage is not :gathering(_) and not @has_someone_here() { @stage == old @stage }
 
   while @is_turn_ready() {
     invariant keeps_season(old @stage, @stage)
