@@ -53,7 +53,7 @@
 
 ### Time
 - The server looks at its clock twice a second, so a turn, a break or a deserted game can last that much
-  longer. With a crowd at other reefs, it may be up to five seconds.
+  longer. With a crowd at other reefs, a deserted game may be kept up to five seconds longer.
 - Seconds left are rounded up, and the last is "1 second".
 - A `hurry` stands if its sender leaves, or if people come back and fewer than half are then done.
 - `ready` can't be taken back. It stands through a drop or a `quit`, until that break ends.

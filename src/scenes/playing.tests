@@ -127,3 +127,17 @@ test "the current pairs seven who only rest by their seats, and leaves the last 
     }
   })
 }
+
+test "the first game in README.md runs as it says" with scenarios {
+  with_server(() => {
+    for name in ["ann", "bo"] { _ = send(name, "join {name}") }
+    expect send("ann", "start 6").contains("\n~~~ Morning 1 of 4 ~~~  (120 seconds left)\n")
+    _ = send("ann", "invite bo to sway")
+    _ = send("bo", "invite ann to flash")
+    expect receive("ann").starts_with("\nann (sway) dances with bo (flash).\n")
+    for _ in 0..2 { _ = everyone_rests(["ann", "bo"]) }
+    _ = send("ann", "link bo")
+    told = send("bo", "link ann")
+    expect told.contains("\nann and bo link tails.\n") and told.contains("The tide turns")
+  })
+}
